@@ -1,0 +1,19 @@
+# Notes
+
+## Open questions
+SPEC.md is silent on these. Each has the answer that the program gives today.
+
+- **Do included hours move with their events?** Yes. A vendor's clock starts with the setup for their first event, wherever that falls. So a delay can also lower the bill.
+- **Does a contract have one allowance of hours, or one for each event?** One, for all the events that it names, used up in order of time. Setup, packing up and waiting between events all use it.
+- **What ends a continuous span?** Only an idle gap that the contract says is long enough to go off the clock. With no such term, a vendor's day is one span.
+- **What does a block cost if the late-night rate begins partway through it?** The price in force when the block begins. Late-night rates don't apply to included hours.
+- **Does a meal break stop the clock or move events?** No. It's a charge that a long span brings.
+- **Is free slack shared?** No. It's for delaying one event, along with all that it pushes. Two separate delays, each within its own slack, may cost money together.
+
+## Rules that must always hold
+1. A delay within an event's reported free slack never raises the bill, and never passes a hard curfew.
+2. Overtime is rounded up to each vendor's own block only once per continuous span.
+3. A timeline that passes a hard curfew is reported as impossible, whatever the budget. No other timeline is.
+4. No event starts before the ones that it follows are over, and none is pushed further than it has to be.
+5. Every delay at which the total changes is listed, and no other.
+6. Prebooking another hour is advised exactly when it would be cheaper.
