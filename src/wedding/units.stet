@@ -1,0 +1,68 @@
+// Times, lengths of time and money.
+
+pub module
+
+pub const minutes_per_hour = 60
+const minutes_per_day = 24 * minutes_per_hour
+
+// These limits are far beyond any wedding. They keep a bill within what Money can hold.
+pub const minutes_per_week = 7 * minutes_per_day
+pub type Minutes = Int where 0 <= it <= minutes_per_week
+pub type PositiveMinutes = Int where 1 <= it <= minutes_per_week
+pub type Price = Money where 0 <= it <= 1_000_000_000
+
+pub type Money = Decimal(2)
+
+// A time on the clock, counted in minutes from the midnight that begins the wedding day. It's
+// written as "18:30", or as "00:30+1" on the day after.
+pub data Time { minute: Int }
+
+// A bare "01:00" could mean either end of the wedding day, and a wrong guess would move a curfew or
+// a late-night rate by 24 hours. So a time before this one has to name its day.
+const dawn = 6 * minutes_per_hour
+
+pub Time is Shown {
+  fn text(self) -> Text {
+    day = @minute.floor_div(minutes_per_day)
+    hour = @minute.floor_mod(minutes_per_day) / minutes_per_hour
+    clock = "{hour.zero_pad(2)}:{@minute.floor_mod(minutes_per_hour).zero_pad(2)}"
+    if dawn <= @minute < minutes_per_day { return clock }
+    if day < 0 { "{clock}{day}" } else { "{clock}+{day}" }
+  }
+}
+
+pub Time is FromText {
+  misfit =
+    "must be a time such as 18:30, or before 06:00 one with its day, such as 00:30+1 or 05:00+0"
+
+  fn read(text: Str) -> Time? {
+    (clock, suffix) = text.cut('+')
+    minute = try read_clock(clock)
+    day_digits = suffix else return if minute >= dawn { Time { minute } } else { none }
+    day = try read_below(day_digits, 7)
+    Time { minute: day * minutes_per_day + minute }
+  }
+}
+
+// Reads H:MM or HH:MM, as minutes since midnight.
+fn read_clock(text: Str) -> Int? {
+  (hour_digits, some(minute_digits)) = text.cut(':') else return none
+  if minute_digits.size != 2 { return none }
+  hour = try read_below(hour_digits, 24)
+  minute = try read_below(minute_digits, minutes_per_hour)
+  hour * minutes_per_hour + minute
+}
+
+fn read_below(digits: Str, limit: u8) -> Int? {
+  number = try digits.parse_digits(10)
+  if number < limit { Int(number) } else { none }
+}
+
+// A stretch of time. Both ends are counted as a Time's `minute` is.
+pub data Span { start: Int, end: Int } where start <= end
+
+pub fn Span.minutes(self) -> Int { @end - @start }
+
+pub Span is Shown {
+  fn text(self) -> Text { "{Time { minute: @start }} to {Time { minute: @end }}" }
+}
