@@ -1,0 +1,67 @@
+// Works out when linked events happen, and how a delay spreads through them.
+
+pub module
+
+import ./units { Minutes, Span, Time }
+
+// An event's position in the list of events.
+pub type EventId = Size
+
+pub data Event { name: Text, earliest: Time, minutes: Minutes, after: List<Link> = [] }
+
+// An event that has to be over `gap` minutes before another one starts.
+pub data Link { event: EventId, gap: Minutes = 0 }
+
+// Holds an event back until some minutes after its earliest start.
+pub data Delay { event: EventId, minutes: Minutes }
+
+// Whether each event comes later in the list than the ones that it follows.
+pub fn is_in_link_order(events: [Event]) -> Bool {
+  every id, event in events { event.after.all(link => link.event < id) }
+}
+
+// Whether an event could start at `start`, given when the events before it happen.
+pub spec fn may_start(event: Event, id: Int, delays: [Delay], times: [Span], start: Int) -> Bool {
+  start >= event.earliest.minute
+    and every delay in delays {
+      delay.event != id or start >= event.earliest.minute + delay.minutes
+    }
+    and every link in event.after {
+      link.event < times.size and start >= times[link.event].end + link.gap
+    }
+}
+
+// Returns when each event happens.
+pub fn schedule(events: [Event], delays: [Delay]) -> List<Span> {
+  require is_in_link_order(events)
+
+  claim result.size == events.size
+
+  // Each event keeps its length, and starts as soon as it may.
+  claim every id, event in events { result[id].end == result[id].start + event.minutes }
+  claim every id, event in events { may_start(event, id, delays, result[..id], result[id].start) }
+  claim every id, event in events {
+    not may_start(event, id, delays, result[..id], result[id].start - 1)
+  }
+
+  var times = List<Span>()
+  for id, event in events {
+    start = first_start(event, id, delays, times)
+    times.push(Span { start, end: start + event.minutes })
+  }
+
+  times
+}
+
+fn first_start(event: Event, id: EventId, delays: [Delay], times: [Span]) -> Int {
+  claim may_start(event, id, delays, times, result)
+  claim not may_start(event, id, delays, times, result - 1)
+
+  var start = event.earliest.minute
+  for delay in delays {
+    if delay.event == id { start = max(start, event.earliest.minute + delay.minutes) }
+  }
+
+  for link in event.after { start = max(start, times[link.event].end + link.gap) }
+  start
+}
