@@ -2,16 +2,25 @@
 
 pub module
 
-import ./contract { Contract }
+import ./contract { Contract, Overtime }
 import ./spans { are_separate, continuous_spans }
 import ./units { Money, Span }
 
 // One continuous span of a vendor's work. Its overtime is at its end.
 pub data Shift { span: Span, overtime_minutes: Int, overtime_blocks: Int }
 
-pub data Invoice { shifts: List<Shift>, base: Money, overtime: Money }
+pub data Invoice {
+  shifts: List<Shift>,
+  base: Money,
+  overtime: Money,    // Every block, at the usual price.
+  late_night: Money,  // What late-night rates add to that.
+  meal_breaks: Money,
+  curfew_fees: Money,
+}
 
-pub fn Invoice.total(self) -> Money { @base + @overtime }
+pub fn Invoice.total(self) -> Money {
+  @base + @overtime + @late_night + @meal_breaks + @curfew_fees
+}
 
 // Prices a contract whose events happen at `event_times`.
 pub fn invoice(contract: Contract, event_times: [Span]) -> Invoice {
@@ -43,6 +52,9 @@ pub fn invoice(contract: Contract, event_times: [Span]) -> Invoice {
     shifts,
     base: contract.base_price,
     overtime: contract.overtime.block_price * shifts.sum(shift => shift.overtime_blocks),
+    late_night: shifts.sum(shift => late_night_surcharge(contract.overtime, shift)),
+    meal_breaks: meal_break_charge(contract, shifts),
+    curfew_fees: curfew_charge(contract, shifts),
   }
 }
 
@@ -66,4 +78,26 @@ fn count_overtime(contract: Contract, worked: [Span]) -> List<Shift> {
   }
 
   shifts
+}
+
+// The blocks were counted before any rate was looked at, so a change of rate never adds one.
+fn late_night_surcharge(overtime: Overtime, shift: Shift) -> Money {
+  overtime_start = shift.span.end - shift.overtime_minutes
+  var surcharge: Money = 0
+  for block in 0..shift.overtime_blocks {
+    block_start = overtime_start + block * overtime.block_minutes
+    surcharge += overtime.price_at(block_start) - overtime.block_price
+  }
+
+  surcharge
+}
+
+fn meal_break_charge(contract: Contract, shifts: [Shift]) -> Money {
+  meal_break = contract.meal_break else return 0
+  meal_break.price * shifts.sum(shift => meal_break.owed_in(shift.span.minutes()))
+}
+
+fn curfew_charge(contract: Contract, shifts: [Shift]) -> Money {
+  last = shifts.last() else return 0
+  contract.curfew_fees.filter(fee => last.span.end > fee.after.minute).sum(fee => fee.price)
 }

@@ -1,4 +1,5 @@
-import ./contract { Overtime }
+import ./contract { CurfewFee, LateRate, MealBreak }
+import ./units { Time }
 
 // Four hours are included, and then each half hour is 200.
 const band = Contract {
@@ -38,4 +39,57 @@ test "separate spans share the included time, and are rounded separately" {
   billed = invoice(contract, [from_hour(22, 10), from_hour(10, 200), from_hour(16, 50)])
   expect billed.shifts.map(shift => shift.overtime_minutes) == [0, 10, 10]
   expect billed.blocks() == [0, 1, 1]
+}
+
+// A block is 300 from 23:00, and 500 from midnight. The rates are out of order on purpose.
+const late_band = Contract {
+  ..band,
+  overtime: Overtime {
+    ..band.overtime,
+    late_night: [
+      LateRate { from: Time { minute: 1440 }, block_price: 500 },
+      LateRate { from: Time { minute: 1380 }, block_price: 300 },
+    ],
+  },
+}
+
+test "a block has the price that's in force when it begins" {
+  expect invoice(late_band, [from_hour(18, 300)]).late_night == 0
+  expect invoice(late_band, [from_hour(18, 301)]).late_night == 100
+  expect invoice(late_band, [from_hour(18, 361)]).total() == 3000 + 200 + 200 + 300 + 300 + 500
+}
+
+test "overtime that crosses into a late-night rate isn't rounded twice" {
+  // Overtime runs from 22:50 to 23:10.
+  billed = invoice(late_band, [Span { start: 1130, end: 1390 }])
+  expect billed.blocks() == [1] and billed.total() == 3200
+}
+
+test "a meal break is owed each time that a span runs past its interval" {
+  contract = Contract {
+    ..band,
+    release_gap_minutes: 60,
+    meal_break: MealBreak { every_minutes: 120, price: 45 },
+  }
+
+  expect invoice(contract, [from_hour(12, each(0, 120))]).meal_breaks == 0
+  expect invoice(contract, [from_hour(12, each(121, 240))]).total() == 3045
+  expect invoice(contract, [from_hour(12, 241)]).meal_breaks == 90
+  expect invoice(contract, [from_hour(12, 100), from_hour(18, 100)]).meal_breaks == 0
+}
+
+test "each curfew fee is charged once the vendor leaves after its time" {
+  contract = Contract {
+    ..band,
+    teardown_minutes: 30,
+    release_gap_minutes: 10,
+    curfew_fees: [
+      CurfewFee { after: Time { minute: 1380 }, price: 400 },
+      CurfewFee { after: Time { minute: 1440 }, price: 700 },
+    ],
+  }
+
+  expect invoice(contract, [from_hour(22, 30)]).curfew_fees == 0
+  expect invoice(contract, [from_hour(22, 31)]).total() == 3400
+  expect invoice(contract, [from_hour(22, 31), from_hour(24, 5)]).curfew_fees == 1100
 }

@@ -2,7 +2,7 @@
 
 pub module
 
-import ./units { Minutes, PositiveMinutes, Price }
+import ./units { Minutes, PositiveMinutes, Price, Time }
 
 pub data Contract {
   vendor: Text,
@@ -16,6 +16,36 @@ pub data Contract {
   // The shortest idle time that takes the vendor off the clock. With none, they stay on it.
   release_gap_minutes: PositiveMinutes? = none,
   overtime: Overtime,
+  meal_break: MealBreak? = none,
+  curfew_fees: List<CurfewFee> = [],
 }
 
-pub data Overtime { block_minutes: PositiveMinutes, block_price: Price }
+pub data Overtime {
+  block_minutes: PositiveMinutes,
+  block_price: Price,
+  late_night: List<LateRate> = [],
+}
+  where late_night.all(rate => rate.block_price >= block_price),
+    "a late-night price is for the whole block, so it can't be below the usual one",
+    late_night.all(rate => late_night.count(other => other.from == rate.from) == 1),
+    "two late-night rates begin at the same time"
+
+// The price of a block of overtime that begins at `from` or later.
+pub data LateRate { from: Time, block_price: Price }
+
+// A paid break, owed each time that a continuous span runs past another `every_minutes`.
+pub data MealBreak { every_minutes: PositiveMinutes, price: Price }
+
+// A fee that's charged once if the vendor leaves after this time.
+pub data CurfewFee { after: Time, price: Price }
+
+// The price of a block that begins at this minute.
+pub fn Overtime.price_at(self, minute: Int) -> Price {
+  begun = @late_night.filter(rate => rate.from.minute <= minute)
+  begun.max_by(rate => rate.from.minute)?.block_price else @block_price
+}
+
+// A break that would fall due just as the span ends isn't owed.
+pub fn MealBreak.owed_in(self, span_minutes: Int) -> Int {
+  max(0, span_minutes - 1) / @every_minutes
+}
