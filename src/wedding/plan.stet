@@ -1,0 +1,137 @@
+// A wedding as its planner supplies it, and the checks that turn that into a Plan.
+
+pub module
+
+import graph
+import json { Json }
+import ./contract { Contract }
+import ./timeline { Event, EventId, Link, is_in_link_order, schedule }
+import ./units { Minutes, Time, minutes_per_week }
+
+// Events may be listed in any order, and are referred to by their exact names.
+pub data Draft { events: List<DraftEvent>, contracts: List<Contract> = [] }
+
+pub Draft is Json
+
+// An event starts as soon as those that it comes `after` allow, but not before `at`.
+pub data DraftEvent {
+  name: Text,
+  minutes: Minutes,
+  at: StartTime? = none,
+  after: List<DraftLink> = [],
+}
+
+pub data DraftLink { event: Text, gap_minutes: Minutes = 0 }
+pub type StartTime = Time where 0 <= it.minute < minutes_per_week
+
+// With the limits in units.stet, this keeps a bill within what Money can hold.
+const max_contracts = 1000
+
+pub type Problem =
+  | repeated_event(Text)
+  | repeated_vendor(Text)
+  | unknown_event(name: Text, named_by: Text)
+  | no_start(event: Text)
+  | no_events(vendor: Text)
+  | cycle(events: List<Text>)
+  | too_late(event: Text)
+  | too_many_contracts
+
+pub Problem is Shown {
+  fn text(self) -> Text {
+    match self {
+      :repeated_event(name) => "two events are named \"{name}\""
+      :repeated_vendor(name) => "two contracts are with \"{name}\""
+      :unknown_event(name, named_by) => "\"{named_by}\" refers to \"{name}\", which isn't an event"
+      :no_start(event) => "\"{event}\" needs a time to start `at`, or an event to come `after`"
+      :no_events(vendor) => "the contract with \"{vendor}\" names no events"
+      :cycle(events) => "these events wait for each other: {events.join(", ")}"
+      :too_late(event) => "\"{event}\" ends more than a week after the wedding day begins"
+      :too_many_contracts => "there are more than {max_contracts} contracts"
+    }
+  }
+}
+
+// A contract, and the events that it names.
+pub data Booking { contract: Contract, events: List<EventId> }
+
+// Each event's `earliest` is its planned start, so a delay is counted from there.
+pub type Plan { pub readonly events: List<Event>, pub readonly bookings: List<Booking> }
+  where is_in_link_order(events)
+
+// An unknown field is refused, since a misspelled term would otherwise drop out of the bill.
+pub fn Plan.from_json(source: [u8]) -> Plan fails json.Error | Problem {
+  Plan.of(json.decode_strict<Draft>(source))
+}
+
+pub fn Plan.of(draft: Draft) -> Plan fails Problem {
+  check_draft(draft)
+  ordered = in_link_order(draft.events)
+  ids = positions(ordered)
+  events = ordered.map(event => Event {
+    name: event.name,
+    earliest: event.at else Time { minute: 0 },
+    minutes: event.minutes,
+    after: event.after.map(link => Link { event: ids[link.event], gap: link.gap_minutes }),
+  })
+
+  bookings = draft.contracts.map(contract => Booking {
+    contract,
+    events: contract.events.map(name => ids[name]),
+  })
+
+  Plan { events: pinned_to_planned_starts(events), bookings }
+}
+
+pub fn Plan.find_event(self, name: Str) -> EventId? {
+  @events.find_where(event => event.name == name)
+}
+
+fn check_draft(draft: Draft) {
+  var names = Set<Text>(), vendors = Set<Text>()
+  for event in draft.events {
+    if not names.add(event.name) { fail Problem.repeated_event(event.name) }
+  }
+
+  for event in draft.events {
+    if event.at is none and event.after.is_empty() { fail Problem.no_start(event.name) }
+    for link in event.after {
+      if not names.has(link.event) { fail Problem.unknown_event(link.event, event.name) }
+    }
+  }
+
+  if draft.contracts.size > max_contracts { fail Problem.too_many_contracts }
+  for contract in draft.contracts {
+    if not vendors.add(contract.vendor) { fail Problem.repeated_vendor(contract.vendor) }
+    if contract.events.is_empty() { fail Problem.no_events(contract.vendor) }
+    for name in contract.events {
+      if not names.has(name) { fail Problem.unknown_event(name, contract.vendor) }
+    }
+  }
+}
+
+fn positions(events: [DraftEvent]) -> Map<Text, EventId> {
+  var ids = Map<Text, EventId>()
+  for id, event in events { ids[event.name] = id }
+  ids
+}
+
+fn in_link_order(events: [DraftEvent]) -> List<DraftEvent> {
+  ids = positions(events)
+  waits_for =
+    graph.Graph.of(events, (edges, event) => for link in event.after { edges.add(ids[link.event]) })
+  order = waits_for.reverse_toposort() catch cycle {
+    fail Problem.cycle(cycle.nodes.map(id => events[id].name))
+  }
+
+  order.map(id => events[id])
+}
+
+fn pinned_to_planned_starts(take events: List<Event>) -> List<Event> {
+  for id, time in schedule(events, []) {
+    if time.end > minutes_per_week { fail Problem.too_late(events[id].name) }
+    events[id].earliest = Time { minute: time.start }
+  }
+
+  events
+}
