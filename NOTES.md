@@ -8,6 +8,7 @@ SPEC.md is silent on these. Each has the answer that the program gives today.
 - **What ends a continuous span?** Only an idle gap that the contract says is long enough to go off the clock. With no such term, a vendor's day is one span.
 - **What does a block cost if the late-night rate begins partway through it?** The price in force when the block begins. Late-night rates don't apply to included hours.
 - **Does a meal break stop the clock or move events?** No. It's a charge that a long span brings.
+- **Whose is a hard curfew?** The day may have one, by which every event ends, and a contract may have one, by which that vendor has packed up. Packing up may run past the day's.
 - **Is free slack shared?** No. It's for delaying one event, along with all that it pushes. Two separate delays, each within its own slack, may cost money together.
 
 ## Rules that must always hold

@@ -18,6 +18,8 @@ pub data Contract {
   overtime: Overtime,
   meal_break: MealBreak? = none,
   curfew_fees: List<CurfewFee> = [],
+  // The vendor has to have packed up by this time, at any price.
+  hard_curfew: Time? = none,
 }
 
 pub data Overtime {

@@ -6,10 +6,15 @@ import graph
 import json { Json }
 import ./contract { Contract }
 import ./timeline { Event, EventId, Link, is_in_link_order, schedule }
-import ./units { Minutes, Time, minutes_per_week }
+import ./units { Minutes, Money, Time, minutes_per_week }
 
 // Events may be listed in any order, and are referred to by their exact names.
-pub data Draft { events: List<DraftEvent>, contracts: List<Contract> = [] }
+pub data Draft {
+  events: List<DraftEvent>,
+  contracts: List<Contract> = [],
+  hard_curfew: Time? = none,  // Every event has to be over by this time.
+  budget: Budget? = none,
+}
 
 pub Draft is Json
 
@@ -22,6 +27,7 @@ pub data DraftEvent {
 }
 
 pub data DraftLink { event: Text, gap_minutes: Minutes = 0 }
+pub type Budget = Money where it >= 0
 pub type StartTime = Time where 0 <= it.minute < minutes_per_week
 
 // With the limits in units.stet, this keeps a bill within what Money can hold.
@@ -56,8 +62,14 @@ pub Problem is Shown {
 pub data Booking { contract: Contract, events: List<EventId> }
 
 // Each event's `earliest` is its planned start, so a delay is counted from there.
-pub type Plan { pub readonly events: List<Event>, pub readonly bookings: List<Booking> }
-  where is_in_link_order(events)
+pub type Plan {
+  pub readonly events: List<Event>,
+  pub readonly bookings: List<Booking>,
+  pub readonly hard_curfew: Time?,
+  pub readonly budget: Budget?,
+}
+  where is_in_link_order(events),
+    bookings.all(booking => booking.events.all(id => id < events.size))
 
 // An unknown field is refused, since a misspelled term would otherwise drop out of the bill.
 pub fn Plan.from_json(source: [u8]) -> Plan fails json.Error | Problem {
@@ -80,11 +92,20 @@ pub fn Plan.of(draft: Draft) -> Plan fails Problem {
     events: contract.events.map(name => ids[name]),
   })
 
-  Plan { events: pinned_to_planned_starts(events), bookings }
+  Plan {
+    events: pinned_to_planned_starts(events),
+    bookings,
+    hard_curfew: draft.hard_curfew,
+    budget: draft.budget,
+  }
 }
 
 pub fn Plan.find_event(self, name: Str) -> EventId? {
   @events.find_where(event => event.name == name)
+}
+
+pub fn Plan.is_over_budget(self, total: Money) -> Bool {
+  @budget is some(budget) and total > budget
 }
 
 fn check_draft(draft: Draft) {

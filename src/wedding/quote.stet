@@ -1,0 +1,92 @@
+// Prices a whole day, or finds that it's impossible.
+
+pub module
+
+import ./billing { Invoice, invoice }
+import ./plan { Booking, Plan }
+import ./timeline { Delay, schedule }
+import ./units { Money, Span, Time }
+
+// `times` has an item for each of the plan's events.
+pub data Quote { times: List<Span>, outcome: Outcome }
+
+// An impossible day has no price, so there's nothing to compare with a budget.
+pub type Outcome = possible(Bill) | impossible(List<Breach>)
+
+// `invoices` has an item for each of the plan's bookings.
+pub data Bill { invoices: List<Invoice>, total: Money }
+
+pub data Breach { by: Offender, end: Time, curfew: Time }
+pub type Offender = event(Text) | vendor(Text)
+
+pub spec fn keeps_every_curfew(plan: Plan, times: [Span]) -> Bool {
+  (every time in times { is_in_time(time.end, plan.hard_curfew) })
+    and every booking in plan.bookings { leaves_in_time(booking, times) }
+}
+
+pub spec fn leaves_in_time(booking: Booking, times: [Span]) -> Bool {
+  every id in booking.events {
+    id < times.size
+      and is_in_time(
+        times[id].end + booking.contract.teardown_minutes,
+        booking.contract.hard_curfew,
+      )
+  }
+}
+
+pub spec fn is_in_time(end: Int, curfew: Time?) -> Bool {
+  if curfew is some(limit) { end <= limit.minute } else { true }
+}
+
+// Works out the day with these delays, each counted from its event's planned start.
+pub fn quote(plan: Plan, delays: [Delay]) -> Quote {
+  require every delay in delays { delay.event < plan.events.size }
+
+  // A day has a price exactly when it keeps every hard curfew, whatever the budget.
+  claim result.times == schedule(plan.events, delays)
+  claim (result.outcome is :possible(_)) == keeps_every_curfew(plan, result.times)
+
+  times = schedule(plan.events, delays)
+  breaches =
+    late_events(plan, times) + plan.bookings.filter_map(booking => late_vendor(booking, times))
+  if not breaches.is_empty() { return Quote { times, outcome: :impossible(breaches) } }
+
+  invoices =
+    plan.bookings.map(booking => invoice(booking.contract, booking.events.map(id => times[id])))
+  total = invoices.sum(each => each.total())
+  Quote { times, outcome: :possible(Bill { invoices, total }) }
+}
+
+fn late_events(plan: Plan, times: [Span]) -> List<Breach> {
+  claim result.is_empty() == every time in times { is_in_time(time.end, plan.hard_curfew) }
+
+  curfew = plan.hard_curfew else return []
+  var breaches = List<Breach>()
+  for id, time in times {
+    if time.end > curfew.minute {
+      breaches.push(Breach {
+        by: :event(plan.events[id].name),
+        end: Time { minute: time.end },
+        curfew,
+      })
+    }
+  }
+
+  breaches
+}
+
+fn late_vendor(booking: Booking, times: [Span]) -> Breach? {
+  require every id in booking.events { id < times.size }
+
+  claim (result is none) == leaves_in_time(booking, times)
+
+  contract = booking.contract
+  curfew = try contract.hard_curfew
+  last_end = try booking.events.map(id => times[id].end).max()
+  end = Time { minute: last_end + contract.teardown_minutes }
+  if end.minute > curfew.minute {
+    Breach { by: :vendor(contract.vendor), end, curfew }
+  } else {
+    none
+  }
+}
