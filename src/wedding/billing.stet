@@ -22,6 +22,18 @@ pub fn Invoice.total(self) -> Money {
   @base + @overtime + @late_night + @meal_breaks + @curfew_fees
 }
 
+pub type Charge = base | overtime | late_night | meal_breaks | curfew_fees
+
+pub fn Invoice.amount(self, charge: Charge) -> Money {
+  match charge {
+    :base => @base
+    :overtime => @overtime
+    :late_night => @late_night
+    :meal_breaks => @meal_breaks
+    :curfew_fees => @curfew_fees
+  }
+}
+
 // Prices a contract whose events happen at `event_times`.
 pub fn invoice(contract: Contract, event_times: [Span]) -> Invoice {
   spec block = contract.overtime.block_minutes

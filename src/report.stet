@@ -1,0 +1,104 @@
+// Words the library's answers for a planner.
+
+import printf
+import unicode
+import ./wedding/billing { Charge, Shift }
+import ./wedding/contract { Contract }
+import ./wedding/plan { Plan }
+import ./wedding/quote { Bill, Breach, Quote }
+import ./wedding/units { Money, Span }
+
+// Names come from the plan's file, and mustn't be able to control the terminal.
+fn line(text: Str) -> Text { printf.replace_control_chars(text) + "\n" }
+
+fn money(amount: Money) -> Text { amount.text().with_commas() }
+
+table heading(charge: Charge) -> Str {
+  :base        => "Base"
+  :overtime    => "Overtime"
+  :late_night  => "Late night"
+  :meal_breaks => "Meal breaks"
+  :curfew_fees => "Curfew fees"
+}
+
+pub fn day(plan: Plan, quote: Quote) -> Text {
+  sections: List<Text> = match quote.outcome {
+    :possible(bill) => [span_table(plan, bill), charge_table(plan, bill), total(plan, bill.total)]
+    :impossible(breaches) => [impossible(breaches)]
+  }
+
+  event_table(plan, quote.times) + "\n" + sections.join("\n")
+}
+
+fn event_table(plan: Plan, times: [Span]) -> Text {
+  var rows: List<List<Text>> = [["Event", "Time"]]
+  for id in List.filled_by(times.size, id => id).sorted_by(id => times[id].start) {
+    moved = times[id].start - plan.events[id].earliest.minute
+    rows.push([
+      plan.events[id].name,
+      "{times[id]}",
+      if moved > 0 { "{moved} min late" } else { "" },
+    ])
+  }
+
+  unicode.format_table(rows, [])
+}
+
+fn span_table(plan: Plan, bill: Bill) -> Text {
+  var rows: List<List<Text>> = [["Vendor", "On the clock", "Overtime"]]
+  for at, booking in plan.bookings {
+    for shift in bill.invoices[at].shifts {
+      rows.push([booking.contract.vendor, "{shift.span}", overtime(booking.contract, shift)])
+    }
+  }
+
+  unicode.format_table(rows, [])
+}
+
+fn overtime(contract: Contract, shift: Shift) -> Text {
+  if shift.overtime_minutes == 0 { return "none" }
+  "{shift.overtime_minutes} min, billed as {shift.overtime_blocks} x {contract.overtime.block_minutes}"
+}
+
+fn charge_table(plan: Plan, bill: Bill) -> Text {
+  var rows: List<List<Text>> = [charge_row("Vendor", charge => heading(charge), "Total")]
+  for at, invoice in bill.invoices {
+    vendor = plan.bookings[at].contract.vendor
+    rows.push(
+      charge_row(vendor, charge => money_or_dash(invoice.amount(charge)), money(invoice.total()))
+    )
+  }
+
+  unicode.format_table(rows, [:left, :right, :right, :right, :right, :right, :right])
+}
+
+fn charge_row(first: Str, cell: fn(Charge) -> Text, last: Str) -> List<Text> {
+  var row: List<Text> = [first]
+  for charge in Charge.all { row.push(cell(charge)) }
+  row.push(last)
+  row
+}
+
+fn money_or_dash(amount: Money) -> Text {
+  if amount == 0 { "-" } else { money(amount) }
+}
+
+fn total(plan: Plan, amount: Money) -> Text {
+  budget = plan.budget else return line("Total: {money(amount)}")
+  verdict = if plan.is_over_budget(amount) { "{money(amount - budget)} over" } else { "within" }
+  line("Total: {money(amount)}, which is {verdict} the budget of {money(budget)}")
+}
+
+fn impossible(breaches: [Breach]) -> Text {
+  line("Impossible, whatever the budget:")
+    + breaches.map(breach => line("  {describe_breach(breach)}")).join("")
+}
+
+fn describe_breach(breach: Breach) -> Text {
+  action = match breach.by {
+    :event(name) => "{name} ends"
+    :vendor(name) => "{name} finishes"
+  }
+
+  "{action} at {breach.end}, past the hard curfew of {breach.curfew}"
+}
