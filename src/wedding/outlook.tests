@@ -1,0 +1,56 @@
+import ./contract { CurfewFee }
+import ./plan { Draft }
+import ./samples { dance, dinner, drinks, evening }
+import ./units { Time }
+
+fn Outlook.totals(self) -> List<Text> { @jumps.map(jump => "{jump.delay}: {jump.total}") }
+
+test "each jump has its total and its causes, as far as the hard curfew" {
+  found = outlook(Plan.of(evening()), dinner, 120)
+  expect found.free_slack == 15
+  expect found.totals() == ["16: 10150.00", "21: 10400.00", "31: 11000.00", "46: 11150.00"]
+  expect found.jumps[1].changes == [Change { vendor: "venue", charge: :curfew_fees, amount: 250 }]
+  expect found.cutoff?.delay == 61
+}
+
+test "idle time adds to the free slack" {
+  expect outlook(Plan.of(evening()), dance, 120).free_slack == 20
+  expect outlook(Plan.of(evening()), drinks, 120).free_slack == 35
+}
+
+test "free slack stops at the longest delay that was asked about" {
+  up_to = each(0, 15)
+  expect outlook(Plan.of(evening()), dinner, up_to)
+    == Outlook { up_to, free_slack: up_to, jumps: [], cutoff: none }
+}
+
+test "free slack stops at a hard curfew, even if nothing costs more" {
+  plan = Plan.of(Draft { ..evening(), hard_curfew: Time { minute: 1385 } })
+  expect outlook(plan, dinner, 120).free_slack == 5
+}
+
+test "a day that's already impossible has no slack" {
+  plan = Plan.of(Draft { ..evening(), hard_curfew: Time { minute: 1379 } })
+  expect outlook(plan, drinks, 120) fails Impossible { .. }
+}
+
+test "a bill that falls and comes back is still free" {
+  // The photographer begins 5 minutes into overtime, which later drinks take away.
+  var draft = evening()
+  draft.contracts[0].included_minutes = 175
+  draft.contracts[0].overtime.block_price = 250
+  found = outlook(Plan.of(draft), drinks, 120)
+  expect found.totals() == ["5: 10000.00", "36: 10250.00"]
+  expect found.free_slack == 75
+}
+
+test "free slack ends at the first rise, even if the bill falls again" {
+  // Drinks move alone. They end past 17:50 before the photographer's overtime is gone.
+  var draft = evening()
+  draft.contracts[0].included_minutes = 170
+  draft.contracts[1].events = ["drinks"]
+  draft.contracts[1].curfew_fees = [CurfewFee { after: Time { minute: 1070 }, price: 150 }]
+  found = outlook(Plan.of(draft), drinks, 15)
+  expect found.totals() == ["6: 10300.00", "10: 10150.00"]
+  expect found.free_slack == 5
+}
