@@ -4,7 +4,7 @@ pub module
 
 import ./contract { Contract, Overtime }
 import ./spans { are_separate, continuous_spans }
-import ./units { Money, Span }
+import ./units { Minutes, Money, Span }
 
 // One continuous span of a vendor's work. Its overtime is at its end.
 pub data Shift { span: Span, overtime_minutes: Int, overtime_blocks: Int }
@@ -34,9 +34,10 @@ pub fn Invoice.amount(self, charge: Charge) -> Money {
   }
 }
 
-// Prices a contract whose events happen at `event_times`.
-pub fn invoice(contract: Contract, event_times: [Span]) -> Invoice {
+// Prices a contract whose events happen at `event_times`, as if it included `extra_minutes` more.
+pub fn invoice(contract: Contract, event_times: [Span], extra_minutes: Minutes = 0) -> Invoice {
   spec block = contract.overtime.block_minutes
+  spec allowance = contract.included_minutes + extra_minutes
 
   // There's one shift for each continuous span, and it's billed for the fewest blocks that cover
   // its overtime.
@@ -49,17 +50,16 @@ pub fn invoice(contract: Contract, event_times: [Span]) -> Invoice {
     == contract.overtime.block_price * result.shifts.sum(shift => shift.overtime_blocks)
 
   // Before it's rounded, overtime is just the time worked beyond what's included.
-  claim result.shifts.sum(shift => shift.overtime_minutes) == max(
-    0,
-    result.shifts.sum(shift => shift.span.end - shift.span.start) - contract.included_minutes,
-  )
+  claim result.shifts.sum(shift => shift.overtime_minutes)
+    == max(0, result.shifts.sum(shift => shift.span.end - shift.span.start) - allowance)
 
   duties = event_times.map(time => Span {
     start: time.start - contract.setup_minutes,
     end: time.end + contract.teardown_minutes,
   })
 
-  shifts = count_overtime(contract, continuous_spans(duties, contract.release_gap_minutes))
+  worked = continuous_spans(duties, contract.release_gap_minutes)
+  shifts = count_overtime(worked, contract.included_minutes + extra_minutes, contract.overtime)
   Invoice {
     shifts,
     base: contract.base_price,
@@ -71,21 +71,20 @@ pub fn invoice(contract: Contract, event_times: [Span]) -> Invoice {
 }
 
 // Spends the included time on the spans in order, and counts what's left of each as overtime.
-fn count_overtime(contract: Contract, worked: [Span]) -> List<Shift> {
+fn count_overtime(worked: [Span], included_minutes: Size, overtime: Overtime) -> List<Shift> {
   claim result.map(shift => shift.span) == worked
 
-  var shifts = List<Shift>(), included_left: Int = contract.included_minutes
+  var shifts = List<Shift>(), included_left: Int = included_minutes
   for span in worked {
     spec so_far = shifts.sum(shift => shift.span.end - shift.span.start)
 
-    invariant included_left == max(0, contract.included_minutes - so_far)
-    invariant shifts.sum(shift => shift.overtime_minutes)
-      == max(0, so_far - contract.included_minutes)
+    invariant included_left == max(0, included_minutes - so_far)
+    invariant shifts.sum(shift => shift.overtime_minutes) == max(0, so_far - included_minutes)
 
     included = min(included_left, span.minutes())
     included_left -= included
     overtime_minutes = span.minutes() - included
-    overtime_blocks = overtime_minutes.ceil_div(contract.overtime.block_minutes)
+    overtime_blocks = overtime_minutes.ceil_div(overtime.block_minutes)
     shifts.push(Shift { span, overtime_minutes, overtime_blocks })
   }
 

@@ -16,6 +16,8 @@ pub data Contract {
   // The shortest idle time that takes the vendor off the clock. With none, they stay on it.
   release_gap_minutes: PositiveMinutes? = none,
   overtime: Overtime,
+  // What one more included hour costs if it's booked in advance.
+  prebook_hour_price: Price? = none,
   meal_break: MealBreak? = none,
   curfew_fees: List<CurfewFee> = [],
   // The vendor has to have packed up by this time, at any price.
