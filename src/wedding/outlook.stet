@@ -7,6 +7,7 @@ pub module
 
 import ./billing { Charge }
 import ./plan { Plan }
+import ./prebooking { Window, windows }
 import ./quote { Bill, Breach, Outcome, quote }
 import ./timeline { Delay, EventId }
 import ./units { Minutes, Money }
@@ -16,6 +17,7 @@ pub data Outlook {
   free_slack: Int,  // If this equals `up_to`, there may be more.
   jumps: List<Jump>,
   cutoff: Cutoff?,
+  prebooking: List<List<Window>>,  // For each booking, when another hour would be cheaper.
 }
 
 // A delay whose total differs from that of one minute less.
@@ -95,7 +97,11 @@ pub fn outlook(plan: Plan, event: EventId, up_to: Minutes) -> Outlook fails Impo
 
   (bills, cutoff) = bills_by_delay(plan, event, up_to)
   if cutoff is some(first) and first.delay == 0 { fail Impossible { breaches: first.breaches } }
-  Outlook { up_to, free_slack: free_slack(bills), jumps: jumps(plan, bills), cutoff }
+  prebooking = List.filled_by(
+    plan.bookings.size,
+    at => windows(bills.map(bill => bill.prebooking_savings[at])),
+  )
+  Outlook { up_to, free_slack: free_slack(bills), jumps: jumps(plan, bills), cutoff, prebooking }
 }
 
 // Returns the bill for each delay from 0. It stops at the first that's impossible, since a longer

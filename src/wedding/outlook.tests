@@ -21,7 +21,7 @@ test "idle time adds to the free slack" {
 test "free slack stops at the longest delay that was asked about" {
   up_to = each(0, 15)
   expect outlook(Plan.of(evening()), dinner, up_to)
-    == Outlook { up_to, free_slack: up_to, jumps: [], cutoff: none }
+    == Outlook { up_to, free_slack: up_to, jumps: [], cutoff: none, prebooking: [[], [], []] }
 }
 
 test "free slack stops at a hard curfew, even if nothing costs more" {
@@ -53,4 +53,19 @@ test "free slack ends at the first rise, even if the bill falls again" {
   found = outlook(Plan.of(draft), drinks, 15)
   expect found.totals() == ["6: 10300.00", "10: 10150.00"]
   expect found.free_slack == 5
+}
+
+test "each vendor has the delays at which prebooking is cheaper" {
+  var draft = evening()
+  draft.contracts[0].prebook_hour_price = 140
+  draft.contracts[1].prebook_hour_price = 1
+  draft.contracts[2].prebook_hour_price = 450
+  expect outlook(Plan.of(draft), dinner, 120).prebooking == [
+    [
+      Window { first_delay: 16, last_delay: 45, saving: 10 },
+      Window { first_delay: 46, last_delay: 60, saving: 160 },
+    ],
+    [],
+    [Window { first_delay: 31, last_delay: 60, saving: 150 }],
+  ]
 }

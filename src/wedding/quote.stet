@@ -4,6 +4,7 @@ pub module
 
 import ./billing { Invoice, invoice }
 import ./plan { Booking, Plan }
+import ./prebooking
 import ./timeline { Delay, schedule }
 import ./units { Money, Span, Time }
 
@@ -13,8 +14,8 @@ pub data Quote { times: List<Span>, outcome: Outcome }
 // An impossible day has no price, so there's nothing to compare with a budget.
 pub type Outcome = possible(Bill) | impossible(List<Breach>)
 
-// `invoices` has an item for each of the plan's bookings.
-pub data Bill { invoices: List<Invoice>, total: Money }
+// Both lists have an item for each of the plan's bookings.
+pub data Bill { invoices: List<Invoice>, prebooking_savings: List<Money?>, total: Money }
 
 pub data Breach { by: Offender, end: Time, curfew: Time }
 pub type Offender = event(Text) | vendor(Text)
@@ -51,10 +52,19 @@ pub fn quote(plan: Plan, delays: [Delay]) -> Quote {
     late_events(plan, times) + plan.bookings.filter_map(booking => late_vendor(booking, times))
   if not breaches.is_empty() { return Quote { times, outcome: :impossible(breaches) } }
 
-  invoices =
-    plan.bookings.map(booking => invoice(booking.contract, booking.events.map(id => times[id])))
+  Quote { times, outcome: :possible(bill(plan.bookings, times)) }
+}
+
+fn bill(bookings: [Booking], times: [Span]) -> Bill {
+  invoices = bookings.map(booking => invoice(booking.contract, event_times(booking, times)))
+  prebooking_savings =
+    bookings.map(booking => prebooking.saving(booking.contract, event_times(booking, times)))
   total = invoices.sum(each => each.total())
-  Quote { times, outcome: :possible(Bill { invoices, total }) }
+  Bill { invoices, prebooking_savings, total }
+}
+
+fn event_times(booking: Booking, times: [Span]) -> List<Span> {
+  booking.events.map(id => times[id])
 }
 
 fn late_events(plan: Plan, times: [Span]) -> List<Breach> {

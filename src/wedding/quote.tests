@@ -36,5 +36,5 @@ test "a total that equals the budget is within it" {
 
 test "an empty day costs nothing" {
   expect quote(Plan.of(Draft { events: [] }), []).outcome
-    == :possible(Bill { invoices: [], total: 0 })
+    == :possible(Bill { invoices: [], prebooking_savings: [], total: 0 })
 }
