@@ -4,6 +4,7 @@ import cli
 import io
 import system
 import ./report
+import ./wedding/outlook { outlook }
 import ./wedding/plan { Plan }
 import ./wedding/quote { quote }
 import ./wedding/timeline { Delay, EventId }
@@ -12,13 +13,20 @@ import ./wedding/units { Minutes }
 // Shows what moving part of a wedding day would cost.
 type Command =
   | bill(plan: cli.FileOrDash, BillOptions)  // show the timeline, and each vendor's spans and cost
+  | slack(plan: cli.FileOrDash, SlackOptions)  // show what a delay to each event would cost
 
 data BillOptions {
   delays: List<Text>,  // start an event later than planned
 }
 
+data SlackOptions {
+  event: Text?,          // show just this event
+  up_to: Minutes = 120,  // the longest delay to try
+}
+
 Command is cli.Cli
 BillOptions is cli.Cli { delays as "--delay EVENT=MINUTES" }
+SlackOptions is cli.Cli { event as "--event NAME", up_to as "--up-to MINUTES" }
 
 table Exit    | code: u8 {
   done        | 0
@@ -59,9 +67,32 @@ fn bill(plan: Plan, options: BillOptions) -> Answer {
   }
 }
 
+fn slack(plan: Plan, options: SlackOptions) -> Answer {
+  chosen = chosen_events(plan, options.event)
+  var text = match quote(plan, []).outcome {
+    :possible(planned) => report.total(plan, planned.total)
+    :impossible(breaches) => return Answer { text: report.impossible(breaches), exit: :impossible }
+  }
+
+  for id in chosen {
+    found = outlook(plan, id, options.up_to) catch _ { panic("the day is possible as planned") }
+    text += "\n" + report.delays(plan, plan.events[id], found)
+  }
+
+  Answer { text, exit: :done }
+}
+
+// Returns the named event, or else all of them in order of time.
+fn chosen_events(plan: Plan, name: Text?) -> List<EventId> {
+  if name is some(wanted) { return [find_event(plan, wanted)] }
+  ids: List<EventId> = List.filled_by(plan.events.size, id => id)
+  ids.sorted_by(id => plan.events[id].earliest.minute)
+}
+
 fn run(command: Command) -> Answer {
   match command {
     :bill(file, options) => bill(load(file), options)
+    :slack(file, options) => slack(load(file), options)
   }
 }
 

@@ -69,10 +69,59 @@ test "an impossible day has each breach listed, and no price" with scenarios {
   })
 }
 
+test "slack lists an event's jumps, its cutoff and when to prebook" with scenarios {
+  expected = """
+    Total: 10,000.00, which is within the budget of 11,000.00
+
+    dinner at 18:00: 15 min of free slack
+      +16 min   10,150.00  photographer overtime +150.00
+      +21 min   10,400.00  venue curfew fees +250.00
+      +31 min   11,000.00  venue overtime +600.00
+      +46 min   11,150.00  photographer overtime +150.00 (over budget)
+      +61 min  impossible  venue finishes at 00:31+1, past the hard curfew of 00:30+1
+      Prebooking another hour of venue saves 150.00 at +31 to +60 min
+
+    """
+  with_evening(() => {
+    input = evening_with(`"budget": 11000`).replace("5000", `5000, "prebook_hour_price": 450`)
+    expect run_command("slack - --event dinner", input: input) == CommandResult { stdout: expected }
+  })
+}
+
+test "slack covers every event, and says when there may be more" with scenarios {
+  expected = """
+    Total: 10,000.00
+
+    drinks at 17:00: at least 20 min of free slack
+
+    dinner at 18:00: 15 min of free slack
+      +16 min  10,150.00  photographer overtime +150.00
+
+    dance at 20:00: at least 20 min of free slack
+
+    """
+  with_evening(() => {
+    expect run_command("slack plan --up-to 20") == CommandResult { stdout: expected }
+  })
+}
+
+test "slack reports a day that's impossible as planned" with scenarios {
+  expected = """
+    Impossible, whatever the budget:
+      dance ends at 23:00, past the hard curfew of 22:00
+
+    """
+  with_evening(() => {
+    expect run_command("slack -", input: evening_with(`"hard_curfew": "22:00"`))
+      == CommandResult { exit_code: 1, stdout: expected }
+  })
+}
+
 test "bad input is refused" with scenarios {
   with_evening(() => {
     expect run_command("bill x") == refused(`"x": no such file or folder`)
     expect run_command("bill plan --delay lunch=5") == refused(`no event is named "lunch"`)
+    expect run_command("slack plan --event lunch") == refused(`no event is named "lunch"`)
     for delay in ["dinner", "dinner=-5", "dinner=soon", "dinner=10081"] {
       expect run_command("bill plan --delay {delay}")
         == refused("--delay needs EVENT=MINUTES, from 0 to a week, and not \"{delay}\"")

@@ -4,8 +4,11 @@ import printf
 import unicode
 import ./wedding/billing { Charge, Shift }
 import ./wedding/contract { Contract }
+import ./wedding/outlook { Change, Outlook }
 import ./wedding/plan { Plan }
+import ./wedding/prebooking { Window }
 import ./wedding/quote { Bill, Breach, Quote }
+import ./wedding/timeline { Event }
 import ./wedding/units { Money, Span }
 
 // Names come from the plan's file, and mustn't be able to control the terminal.
@@ -83,13 +86,13 @@ fn money_or_dash(amount: Money) -> Text {
   if amount == 0 { "-" } else { money(amount) }
 }
 
-fn total(plan: Plan, amount: Money) -> Text {
+pub fn total(plan: Plan, amount: Money) -> Text {
   budget = plan.budget else return line("Total: {money(amount)}")
   verdict = if plan.is_over_budget(amount) { "{money(amount - budget)} over" } else { "within" }
   line("Total: {money(amount)}, which is {verdict} the budget of {money(budget)}")
 }
 
-fn impossible(breaches: [Breach]) -> Text {
+pub fn impossible(breaches: [Breach]) -> Text {
   line("Impossible, whatever the budget:")
     + breaches.map(breach => line("  {describe_breach(breach)}")).join("")
 }
@@ -101,4 +104,48 @@ fn describe_breach(breach: Breach) -> Text {
   }
 
   "{action} at {breach.end}, past the hard curfew of {breach.curfew}"
+}
+
+pub fn delays(plan: Plan, event: Event, outlook: Outlook) -> Text {
+  bound = if outlook.free_slack == outlook.up_to { "at least " } else { "" }
+  var text = line("{event.name} at {event.earliest}: {bound}{outlook.free_slack} min of free slack")
+  text += jump_table(plan, outlook)
+  for at, booking in plan.bookings {
+    for window in outlook.prebooking[at] { text += advice(booking.contract.vendor, window) }
+  }
+
+  text
+}
+
+// The empty first column indents the table.
+fn jump_table(plan: Plan, outlook: Outlook) -> Text {
+  var rows = List<List<Text>>()
+  for jump in outlook.jumps {
+    causes = jump.changes.map(describe_change).join(", ")
+    warning = if plan.is_over_budget(jump.total) { " (over budget)" } else { "" }
+    rows.push(["", "+{jump.delay} min", money(jump.total), causes + warning])
+  }
+
+  if outlook.cutoff is some(cutoff) {
+    rows.push([
+      "",
+      "+{cutoff.delay} min",
+      "impossible",
+      cutoff.breaches.map(describe_breach).join("; "),
+    ])
+  }
+
+  unicode.format_table(rows, [:left, :right, :right])
+}
+
+fn describe_change(change: Change) -> Text {
+  sign = if change.amount > 0 { "+" } else { "" }
+  "{change.vendor} {heading(change.charge).lower_ascii()} {sign}{money(change.amount)}"
+}
+
+fn advice(vendor: Str, window: Window) -> Text {
+  until = if window.last_delay > window.first_delay { " to +{window.last_delay}" } else { "" }
+  line(
+    "  Prebooking another hour of {vendor} saves {money(window.saving)} at +{window.first_delay}{until} min"
+  )
 }

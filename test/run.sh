@@ -35,6 +35,9 @@ expect_text out 'Total: 3,200.00'
 expect_exit 1 "$PROGRAM" bill - --delay dance=61 < plan.json
 expect_text out 'Impossible'
 
+expect_exit 0 "$PROGRAM" slack plan.json
+expect_text out 'dance at 20:00: 20 min of free slack'
+
 expect_exit 2 "$PROGRAM" bill missing
 expect_text err 'no such file or folder'
 
