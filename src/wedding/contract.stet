@@ -19,7 +19,7 @@ pub data Contract {
   // What one more included hour costs if it's booked in advance.
   prebook_hour_price: Price? = none,
   meal_break: MealBreak? = none,
-  curfew_fees: List<CurfewFee> = [],
+  curfew_fees: CurfewFees = [],
   // The vendor has to have packed up by this time, at any price.
   hard_curfew: Time? = none,
 }
@@ -42,6 +42,9 @@ pub data MealBreak { every_minutes: PositiveMinutes, price: Price }
 
 // A fee that's charged once if the vendor leaves after this time.
 pub data CurfewFee { after: Time, price: Price }
+
+// With the limits in units.stet, this keeps a bill within what Money can hold.
+pub type CurfewFees = List<CurfewFee> where it.size <= 1000
 
 // The price of a block that begins at this minute.
 pub fn Overtime.price_at(self, minute: Int) -> Price {
