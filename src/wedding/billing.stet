@@ -94,10 +94,14 @@ fn count_overtime(worked: [Span], included_minutes: Size, overtime: Overtime) ->
 // The blocks were counted before any rate was looked at, so a change of rate never adds one.
 fn late_night_surcharge(overtime: Overtime, shift: Shift) -> Money {
   overtime_start = shift.span.end - shift.overtime_minutes
-  var surcharge: Money = 0
-  for block in 0..shift.overtime_blocks {
-    block_start = overtime_start + block * overtime.block_minutes
-    surcharge += overtime.price_at(block_start) - overtime.block_price
+  var surcharge: Money = 0, blocks_left = shift.overtime_blocks
+
+  // Working back from the end, each rate takes the blocks that didn't begin before it.
+  for rate in overtime.late_night.sorted_by(each => -each.from.minute) {
+    earlier_blocks = max(0, rate.from.minute - overtime_start).ceil_div(overtime.block_minutes)
+    if earlier_blocks >= blocks_left { continue }
+    surcharge += (rate.block_price - overtime.block_price) * (blocks_left - earlier_blocks)
+    blocks_left = earlier_blocks
   }
 
   surcharge

@@ -46,12 +46,6 @@ pub data CurfewFee { after: Time, price: Price }
 // With the limits in units.stet, this keeps a bill within what Money can hold.
 pub type CurfewFees = List<CurfewFee> where it.size <= 1000
 
-// The price of a block that begins at this minute.
-pub fn Overtime.price_at(self, minute: Int) -> Price {
-  begun = @late_night.filter(rate => rate.from.minute <= minute)
-  begun.max_by(rate => rate.from.minute)?.block_price else @block_price
-}
-
 // A break that would fall due just as the span ends isn't owed.
 pub fn MealBreak.owed_in(self, span_minutes: Int) -> Int {
   max(0, span_minutes - 1) / @every_minutes
