@@ -18,3 +18,13 @@ SPEC.md is silent on these. Each has the answer that the program gives today.
 4. No event starts before the ones that it follows are over, and none is pushed further than it has to be.
 5. Every delay at which the total changes is listed, and no other.
 6. Prebooking another hour is advised exactly when it would be cheaper.
+
+## Other rules
+- A delay is in whole minutes, from the event's planned start. It pushes the events that follow, once the idle time before them is used up, and never moves one earlier.
+- Delays that meet don't add up. An event that's pushed 20 minutes and also delayed 30 starts 30 minutes late.
+- Ending exactly at a curfew, at the end of the included time or as a meal break falls due costs nothing.
+- A fall in the total is a jump too. Free slack ends at the first delay that costs more than the plan, even if a longer one doesn't.
+- Prebooking is weighed for one vendor and one hour at a time, and isn't advised on a tie.
+- Times are on one clock, with no time zone or daylight saving change. Money is in one currency, with two decimal places.
+- Names are matched exactly. A plan is refused for an unknown field or event, a repeated name, a cycle of links, a contract with no events, two late-night rates with one start, or a late-night price below the usual one.
+- So that a bill can't overflow, a plan ends within a week, a length or a delay is at most a week, and a price is at most 1,000,000,000. There may be 1,000 contracts, each with 1,000 curfew fees.
