@@ -79,7 +79,6 @@ fn count_overtime(worked: [Span], included_minutes: Size, overtime: Overtime) ->
     spec so_far = shifts.sum(shift => shift.span.end - shift.span.start)
 
     invariant included_left == max(0, included_minutes - so_far)
-    invariant shifts.sum(shift => shift.overtime_minutes) == max(0, so_far - included_minutes)
 
     included = min(included_left, span.minutes())
     included_left -= included

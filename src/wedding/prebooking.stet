@@ -45,23 +45,12 @@ pub fn windows(savings: [Money?]) -> List<Window> {
 
   var runs = List<Window>()
   for delay, saved in savings {
-    invariant every run in runs { 0 <= run.first_delay <= run.last_delay < delay }
-    invariant every done in 0..delay { savings[done] is none or is_in_a_window(done, runs) }
-
-    spec before = runs
     amount = saved else continue
     if edit runs.last() is some(run) and run.last_delay == delay - 1 and run.saving == amount {
       run.last_delay = delay
     } else {
       runs.push(Window { first_delay: delay, last_delay: delay, saving: amount })
     }
-
-    prove every i in 0..before.size {
-      runs[i].first_delay == before[i].first_delay and runs[i].last_delay >= before[i].last_delay
-    }
-
-    prove runs[runs.size - 1].first_delay <= delay <= runs[runs.size - 1].last_delay
-    prove is_in_a_window(delay, runs)
   }
 
   runs

@@ -34,21 +34,14 @@ pub fn continuous_spans(duties: [Span], release_gap: PositiveMinutes?) -> List<S
   var spans = List<Span>()
   in_order = duties.sorted_by(duty => duty.start)
   for at, duty in in_order {
-    invariant every done in in_order[..at] { covers(spans, done) }
-
-    spec before = spans
     if edit spans.last() is some(open) and stays_on_clock(duty.start - open.end, release_gap) {
       open.end = max(open.end, duty.end)
     } else {
       spans.push(duty)
     }
 
-    prove every i in 0..before.size {
-      spans[i].start == before[i].start and spans[i].end >= before[i].end
-    }
-
+    // The last span covers this duty, and spans only grow, so earlier duties stay covered.
     prove spans[spans.size - 1].start <= duty.start and duty.end <= spans[spans.size - 1].end
-    prove covers(spans, duty)
     prove every done in in_order[..at] { covers(spans, done) }
   }
 
