@@ -1,11 +1,13 @@
 // Compares the library with a slow model, on random weddings. The model walks through the day a
-// minute at a time, and shares only the input's types with the library.
+// minute at a time, and shares only types with the library.
 
 import random
+import ./billing { Charge, Invoice, Shift }
 import ./contract { Contract, CurfewFee, LateRate, MealBreak, Overtime }
-import ./outlook { Impossible, bill_after, outlook }
+import ./outlook { Change, Cutoff, Impossible, Jump, bill_after, outlook }
 import ./plan { Draft, DraftEvent, DraftLink, Plan }
-import ./units { Money, Time }
+import ./quote { Breach }
+import ./units { Money, Span, Time }
 
 const up_to = 40
 
@@ -31,39 +33,63 @@ fn is_on_clock(contract: Contract, duties: [(Int, Int)], minute: Int) -> Bool {
   not (contract.release_gap_minutes is some(gap) and idle_until - idle_from >= gap)
 }
 
-// Returns none if the vendor passes their hard curfew.
-fn cost(contract: Contract, times: Map<Text, (Int, Int)>) -> Money? {
-  duties = contract.events.map(
+fn duties_of(contract: Contract, times: Map<Text, (Int, Int)>) -> List<(Int, Int)> {
+  contract.events.map(
     name => (times[name].0 - contract.setup_minutes, times[name].1 + contract.teardown_minutes)
   )
-  arrives = duties.map(duty => duty.0).min() else panic("a contract has an event")
-  leaves = duties.map(duty => duty.1).max() else panic("a contract has an event")
-  if contract.hard_curfew is some(curfew) and leaves > curfew.minute { return none }
+}
 
-  var owed: Money = contract.base_price, worked = 0, unbroken = 0, paid_ahead = 0
+fn leaves_at(duties: [(Int, Int)]) -> Int {
+  duties.map(duty => duty.1).max() else panic("a contract has an event")
+}
+
+// A span of no minutes has no shift here.
+fn cost(contract: Contract, duties: [(Int, Int)]) -> Invoice {
+  arrives = duties.map(duty => duty.0).min() else panic("a contract has an event")
+  leaves = leaves_at(duties)
+  var owed = Invoice {
+    shifts: [],
+    base: contract.base_price,
+    overtime: 0,
+    late_night: 0,
+    meal_breaks: 0,
+    curfew_fees: 0,
+  }
+
+  var worked = 0, unbroken = 0, paid_ahead = 0
   for minute in arrives..leaves {
     if not is_on_clock(contract, duties, minute) {
       (unbroken, paid_ahead) = (0, 0)
       continue
     }
 
+    span = Span { start: minute - unbroken, end: minute + 1 }
+    if unbroken == 0 {
+      owed.shifts.push(Shift { span, overtime_minutes: 0, overtime_blocks: 0 })
+    }
+
+    edit shift = owed.shifts[owed.shifts.size - 1]
+    shift.span = span
     if contract.meal_break is some(meal) and unbroken > 0 and unbroken % meal.every_minutes == 0 {
-      owed += meal.price
+      owed.meal_breaks += meal.price
     }
 
     unbroken += 1
     worked += 1
     if worked <= contract.included_minutes { continue }
     if paid_ahead == 0 {
-      owed += block_price(contract.overtime, minute)
+      shift.overtime_blocks += 1
+      owed.overtime += contract.overtime.block_price
+      owed.late_night += block_price(contract.overtime, minute) - contract.overtime.block_price
       paid_ahead = contract.overtime.block_minutes
     }
 
+    shift.overtime_minutes += 1
     paid_ahead -= 1
   }
 
   for fee in contract.curfew_fees {
-    if leaves > fee.after.minute { owed += fee.price }
+    if leaves > fee.after.minute { owed.curfew_fees += fee.price }
   }
 
   owed
@@ -78,17 +104,62 @@ fn block_price(overtime: Overtime, minute: Int) -> Money {
   price
 }
 
-// Returns none if the day is impossible.
-fn total(draft: Draft, event: Str, delay: Int) -> Money? {
+// The invoices are worked out even if the day is impossible.
+data Day { invoices: List<Invoice>, breaches: List<Breach> }
+
+fn model_day(draft: Draft, event: Str, delay: Int) -> Day {
   times = settle(draft, event, settle(draft, event, 0)[event].0 + delay)
-  if draft.hard_curfew is some(curfew) and times.values().any(time => time.1 > curfew.minute) {
-    return none
+  var invoices = List<Invoice>(), breaches = List<Breach>()
+  for name, (_, end) in times {
+    if draft.hard_curfew is some(curfew) and end > curfew.minute {
+      breaches.push(Breach { by: :event(name), end: Time { minute: end }, curfew })
+    }
   }
 
-  var sum: Money = 0
-  for contract in draft.contracts { sum += try cost(contract, times) }
-  sum
+  for contract in draft.contracts {
+    duties = duties_of(contract, times)
+    invoices.push(cost(contract, duties))
+    end = Time { minute: leaves_at(duties) }
+    if contract.hard_curfew is some(curfew) and end.minute > curfew.minute {
+      breaches.push(Breach { by: :vendor(contract.vendor), end, curfew })
+    }
+  }
+
+  Day { invoices, breaches }
 }
+
+fn items(owed: Invoice) -> List<(Charge, Money)> {
+  [
+    (:base, owed.base),
+    (:overtime, owed.overtime),
+    (:late_night, owed.late_night),
+    (:meal_breaks, owed.meal_breaks),
+    (:curfew_fees, owed.curfew_fees),
+  ]
+}
+
+// Returns none if the day is impossible.
+fn Day.total(self) -> Money? {
+  if not @breaches.is_empty() { return none }
+  @invoices.sum(owed => items(owed).sum(item => item.1))
+}
+
+fn causes(draft: Draft, before: Day, after: Day) -> List<Change> {
+  var found = List<Change>()
+  for at, contract in draft.contracts {
+    for row, (charge, now) in items(after.invoices[at]) {
+      was = items(before.invoices[at])[row].1
+      if now != was {
+        found.push(Change { vendor: contract.vendor, charge, amount: now - was })
+      }
+    }
+  }
+
+  found
+}
+
+// The library doesn't keep events in the draft's order.
+fn by_name(breaches: [Breach]) -> List<Breach> { breaches.sorted_by(breach => "{breach.by}") }
 
 // Returns the draft with one contract rewritten to include another hour, if that's on offer.
 fn prebooked(take draft: Draft, at: Int) -> Draft {
@@ -164,8 +235,8 @@ fn random_draft(seed: u64) -> Draft {
   }
 }
 
-// The library's plan of a random wedding, and the model's total for each delay to one event.
-data Case { draft: Draft, plan: Plan, name: Text, event: Size, totals: List<Money?> }
+// The library's plan of a random wedding, and the model's day for each delay to one event.
+data Case { draft: Draft, plan: Plan, name: Text, event: Size, days: List<Day> }
 
 fn random_case(seed: u64) -> Case {
   draft = random_draft(seed)
@@ -177,49 +248,55 @@ fn random_case(seed: u64) -> Case {
     plan,
     name,
     event,
-    totals: List.filled_by(up_to + 1, delay => total(draft, name, delay)),
+    days: List.filled_by(up_to + 1, delay => model_day(draft, name, delay)),
   }
 }
 
 test "every delay has the model's total, or is impossible in both" (seed: u64) {
   case = random_case(seed)
-  for delay, expected in case.totals {
-    expect bill_after(case.plan, case.event, delay)?.total == expected
+  for delay, expected in case.days {
+    expect bill_after(case.plan, case.event, delay)?.total == expected.total()
   }
 }
 
 test "free slack, jumps and the cutoff match the model" (seed: u64) {
   case = random_case(seed)
-  planned = case.totals[0] else {
-    expect outlook(case.plan, case.event, up_to) fails Impossible { .. }
+  found = outlook(case.plan, case.event, up_to) catch impossible {
+    expect case.days[0].total() is none
+    expect by_name(impossible.breaches) == by_name(case.days[0].breaches)
     return
   }
 
-  found = outlook(case.plan, case.event, up_to)
-  var free_slack = 0, previous = planned, jumps = List<(Int, Money, Money)>()
+  planned = case.days[0].total() else panic("only a possible day has an outlook")
+  var free_slack = 0, jumps = List<Jump>()
   for delay in 1..=up_to {
-    expect (case.totals[delay] is none) == (found.cutoff is some(cutoff) and delay >= cutoff.delay)
-    delayed = case.totals[delay] else continue
-    if free_slack == delay - 1 and delayed <= planned { free_slack = delay }
-    if delayed != previous { jumps.push((delay, delayed, delayed - previous)) }
-    previous = delayed
+    (before, day) = (case.days[delay - 1], case.days[delay])
+    expect (day.total() is none) == (found.cutoff is some(cutoff) and delay >= cutoff.delay)
+    total = day.total() else continue
+    if free_slack == delay - 1 and total <= planned { free_slack = delay }
+    if before.total() != total {
+      jumps.push(Jump { delay, total, changes: causes(case.draft, before, day) })
+    }
   }
 
   expect found.free_slack == free_slack
-  expect found.jumps.map(
-    jump => (jump.delay, jump.total, jump.changes.sum(change => change.amount))
-  ) == jumps
+  expect found.jumps == jumps
+  if found.cutoff is some(cutoff) {
+    expect by_name(cutoff.breaches) == by_name(case.days[cutoff.delay].breaches)
+  }
 }
 
 test "prebooking is advised just where a rewritten contract would cost less" (seed: u64) {
   case = random_case(seed)
-  if case.totals[0] is none { return }
-  for at, windows in outlook(case.plan, case.event, up_to).prebooking {
+  if case.days[0].total() is none { return }
+  advice = outlook(case.plan, case.event, up_to).prebooking
+  expect advice.size == case.draft.contracts.size
+  for at, windows in advice {
     rewritten = prebooked(case.draft, at)
-    for delay, as_booked in case.totals {
+    for delay, as_booked in case.days {
       var expected = List<Money>()
-      if as_booked is some(usual)
-          and total(rewritten, case.name, delay) is some(other)
+      if as_booked.total() is some(usual)
+          and model_day(rewritten, case.name, delay).total() is some(other)
           and other < usual {
         expected.push(usual - other)
       }
