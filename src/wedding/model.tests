@@ -6,18 +6,21 @@ import ./billing { Charge, Invoice, Shift }
 import ./contract { Contract, CurfewFee, LateRate, MealBreak, Overtime }
 import ./outlook { Change, Cutoff, Impossible, Jump, bill_after, outlook }
 import ./plan { Draft, DraftEvent, DraftLink, Plan }
-import ./quote { Breach }
+import ./quote { Breach, quote }
+import ./timeline { Delay }
 import ./units { Money, Span, Time }
 
-const up_to = 40
-
-// Pushes events later until nothing moves, and returns each one's start and end.
-fn settle(draft: Draft, held: Str, until: Int) -> Map<Text, (Int, Int)> {
+// Pushes events later until nothing moves, and returns each one's start and end. `held` has names,
+// each with a time before which that event can't start.
+fn settle(draft: Draft, held: [(Text, Int)]) -> Map<Text, (Int, Int)> {
   var times = Map.of(draft.events, event => (event.name, (0, 0)))
   for _ in draft.events {
     for event in draft.events {
       var start = event.at?.minute else 0
-      if event.name == held { start = max(start, until) }
+      for (name, until) in held {
+        if event.name == name { start = max(start, until) }
+      }
+
       for link in event.after { start = max(start, times[link.event].1 + link.gap_minutes) }
       times[event.name] = (start, start + event.minutes)
     }
@@ -105,10 +108,12 @@ fn block_price(overtime: Overtime, minute: Int) -> Money {
 }
 
 // The invoices are worked out even if the day is impossible.
-data Day { invoices: List<Invoice>, breaches: List<Breach> }
+data Day { times: Map<Text, (Int, Int)>, invoices: List<Invoice>, breaches: List<Breach> }
 
-fn model_day(draft: Draft, event: Str, delay: Int) -> Day {
-  times = settle(draft, event, settle(draft, event, 0)[event].0 + delay)
+// Each delay is an event's name and some minutes.
+fn model_day(draft: Draft, delays: [(Text, Int)]) -> Day {
+  planned = settle(draft, [])
+  times = settle(draft, delays.map(((name, minutes)) => (name, planned[name].0 + minutes)))
   var invoices = List<Invoice>(), breaches = List<Breach>()
   for name, (_, end) in times {
     if draft.hard_curfew is some(curfew) and end > curfew.minute {
@@ -125,7 +130,7 @@ fn model_day(draft: Draft, event: Str, delay: Int) -> Day {
     }
   }
 
-  Day { invoices, breaches }
+  Day { times, invoices, breaches }
 }
 
 fn items(owed: Invoice) -> List<(Charge, Money)> {
@@ -235,32 +240,72 @@ fn random_draft(seed: u64) -> Draft {
   }
 }
 
+// An event may be delayed twice, and one delay in ten may be as long as a week.
+fn random_delays(seed: u64, draft: Draft) -> List<(Text, Int)> {
+  var rng = random.new(~seed)
+  List.filled_by(rng.below(5), _ => {
+    longest = if rng.below(10) == 0 { 7 * 24 * 60 } else { 120 }
+    (draft.events[rng.below(draft.events.size)].name, rng.below(longest + 1))
+  })
+}
+
+fn id_of(plan: Plan, name: Str) -> Size {
+  plan.find_event(name) else panic("a plan has all of its draft's events")
+}
+
+test "several delays give the model's times, and its invoices or its breaches" (seed: u64) {
+  draft = random_draft(seed)
+  delays = random_delays(seed, draft)
+  expected = model_day(draft, delays)
+  plan = Plan.of(draft)
+  found = quote(plan, delays.map(((name, minutes)) => Delay { event: id_of(plan, name), minutes }))
+  expect found.times.size == expected.times.size
+  for name, (start, end) in expected.times {
+    expect found.times[id_of(plan, name)] == Span { start, end }
+  }
+
+  match found.outcome {
+    :possible(bill) => {
+      expect expected.total() == bill.total
+      expect expected.invoices == bill.invoices.map(billed => Invoice {
+        ..billed,
+        shifts: billed.shifts.filter(shift => shift.span.start < shift.span.end),
+      })
+    }
+    :impossible(breaches) => {
+      expect expected.total() is none
+      expect by_name(breaches) == by_name(expected.breaches)
+    }
+  }
+}
+
 // The library's plan of a random wedding, and the model's day for each delay to one event.
 data Case { draft: Draft, plan: Plan, name: Text, event: Size, days: List<Day> }
 
-fn random_case(seed: u64) -> Case {
+fn random_case(seed: u64, up_to: Int) -> Case {
   draft = random_draft(seed)
   plan = Plan.of(draft)
   name = draft.events[0].name
-  event = plan.find_event(name) else panic("a plan has all of its draft's events")
   Case {
     draft,
     plan,
     name,
-    event,
-    days: List.filled_by(up_to + 1, delay => model_day(draft, name, delay)),
+    event: id_of(plan, name),
+    days: List.filled_by(up_to + 1, delay => model_day(draft, [(name, delay)])),
   }
 }
 
 test "every delay has the model's total, or is impossible in both" (seed: u64) {
-  case = random_case(seed)
+  up_to = each(40, 240)
+  case = random_case(seed, up_to)
   for delay, expected in case.days {
     expect bill_after(case.plan, case.event, delay)?.total == expected.total()
   }
 }
 
 test "free slack, jumps and the cutoff match the model" (seed: u64) {
-  case = random_case(seed)
+  up_to = each(40, 240)
+  case = random_case(seed, up_to)
   found = outlook(case.plan, case.event, up_to) catch impossible {
     expect case.days[0].total() is none
     expect by_name(impossible.breaches) == by_name(case.days[0].breaches)
@@ -287,7 +332,8 @@ test "free slack, jumps and the cutoff match the model" (seed: u64) {
 }
 
 test "prebooking is advised just where a rewritten contract would cost less" (seed: u64) {
-  case = random_case(seed)
+  up_to = each(40, 240)
+  case = random_case(seed, up_to)
   if case.days[0].total() is none { return }
   advice = outlook(case.plan, case.event, up_to).prebooking
   expect advice.size == case.draft.contracts.size
@@ -296,7 +342,7 @@ test "prebooking is advised just where a rewritten contract would cost less" (se
     for delay, as_booked in case.days {
       var expected = List<Money>()
       if as_booked.total() is some(usual)
-          and model_day(rewritten, case.name, delay).total() is some(other)
+          and model_day(rewritten, [(case.name, delay)]).total() is some(other)
           and other < usual {
         expected.push(usual - other)
       }
