@@ -3,7 +3,7 @@
 pub module
 
 import ./contract { Contract, Overtime }
-import ./spans { are_separate, continuous_spans }
+import ./spans { are_separate, continuous_spans, is_released }
 import ./units { Minutes, Money, Span }
 
 // One continuous span of a vendor's work. Its overtime is at its end.
@@ -34,6 +34,35 @@ pub fn Invoice.amount(self, charge: Charge) -> Money {
   }
 }
 
+// Whether these are the vendor's continuous spans, if their events happen at `event_times`.
+pub spec fn are_spans_of(spans: [Span], contract: Contract, event_times: [Span]) -> Bool {
+  setup = contract.setup_minutes
+  teardown = contract.teardown_minutes
+  release_gap = contract.release_gap_minutes
+  covers_every_event = every time in event_times {
+    any span in spans {
+      span.start <= time.start - setup and time.end + teardown <= span.end
+    }
+  }
+
+  reaches_no_further = every span in spans {
+    (any time in event_times { span.start == time.start - setup })
+      and any time in event_times { span.end == time.end + teardown }
+  }
+
+  ends_at_every_release = every time in event_times {
+    (any span in spans { span.start == time.start - setup }) or any earlier in event_times {
+      earlier.start < time.start
+        and not is_released(earlier.end + teardown, time.start - setup, release_gap)
+    }
+  }
+
+  covers_every_event
+    and reaches_no_further
+    and ends_at_every_release
+    and are_separate(spans, release_gap)
+}
+
 // Prices a contract whose events happen at `event_times`, as if it included `extra_minutes` more.
 pub fn invoice(contract: Contract, event_times: [Span], extra_minutes: Minutes = 0) -> Invoice {
   spec block = contract.overtime.block_minutes
@@ -41,7 +70,7 @@ pub fn invoice(contract: Contract, event_times: [Span], extra_minutes: Minutes =
 
   // There's one shift for each continuous span, and it's billed for the fewest blocks that cover
   // its overtime.
-  claim are_separate(result.shifts.map(shift => shift.span), contract.release_gap_minutes)
+  claim are_spans_of(result.shifts.map(shift => shift.span), contract, event_times)
   claim every shift in result.shifts {
     (shift.overtime_blocks - 1) * block < shift.overtime_minutes <= shift.overtime_blocks * block
   }

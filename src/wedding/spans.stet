@@ -15,11 +15,23 @@ pub spec fn covers(spans: [Span], duty: Span) -> Bool {
   any span in spans { span.start <= duty.start and duty.end <= span.end }
 }
 
+// Whether an earlier duty keeps the vendor on the clock until `start`.
+pub spec fn is_kept_on(start: Int, duties: [Span], release_gap: PositiveMinutes?) -> Bool {
+  any earlier in duties {
+    earlier.start < start and not is_released(earlier.end, start, release_gap)
+  }
+}
+
 // Returns the spans in order of time. The duties may overlap, and be in any order. The vendor stays
 // on the clock between them, unless they'd be idle for at least `release_gap` minutes.
 pub fn continuous_spans(duties: [Span], release_gap: PositiveMinutes?) -> List<Span> {
   // Continuous work is never split in two, which would have its overtime rounded up twice.
   claim are_separate(result, release_gap)
+
+  // Nor is a release gap ever paid for.
+  claim every duty in duties {
+    is_kept_on(duty.start, duties, release_gap) or any span in result { span.start == duty.start }
+  }
 
   // No duty is left out, and no span reaches beyond its duties.
   claim every duty in duties { covers(result, duty) }
@@ -34,6 +46,15 @@ pub fn continuous_spans(duties: [Span], release_gap: PositiveMinutes?) -> List<S
   var spans = List<Span>()
   in_order = duties.sorted_by(duty => duty.start)
   for at, duty in in_order {
+    invariant every done in in_order[..at] {
+      is_kept_on(done.start, duties, release_gap) or any span in spans { span.start == done.start }
+    }
+
+    invariant every span in spans {
+      any done in in_order[..at] { done.end == span.end }
+    }
+
+    spec before = spans
     if edit spans.last() is some(open) and stays_on_clock(duty.start - open.end, release_gap) {
       open.end = max(open.end, duty.end)
     } else {
@@ -43,6 +64,9 @@ pub fn continuous_spans(duties: [Span], release_gap: PositiveMinutes?) -> List<S
     // The last span covers this duty, and spans only grow, so earlier duties stay covered.
     prove spans[spans.size - 1].start <= duty.start and duty.end <= spans[spans.size - 1].end
     prove every done in in_order[..at] { covers(spans, done) }
+    prove every i, span in before { spans[i].start == span.start }
+    prove is_kept_on(duty.start, duties, release_gap)
+      or any span in spans { span.start == duty.start }
   }
 
   spans
