@@ -63,24 +63,47 @@ pub spec fn are_spans_of(spans: [Span], contract: Contract, event_times: [Span])
     and are_separate(spans, release_gap)
 }
 
-// Prices a contract whose events happen at `event_times`, as if it included `extra_minutes` more.
-pub fn invoice(contract: Contract, event_times: [Span], extra_minutes: Minutes = 0) -> Invoice {
-  spec block = contract.overtime.block_minutes
-  spec allowance = contract.included_minutes + extra_minutes
+pub spec fn minutes_on_clock(shifts: [Shift]) -> Int {
+  shifts.sum(shift => shift.span.end - shift.span.start)
+}
 
-  // There's one shift for each continuous span, and it's billed for the fewest blocks that cover
-  // its overtime.
-  claim are_spans_of(result.shifts.map(shift => shift.span), contract, event_times)
-  claim every shift in result.shifts {
+// Whether each shift's overtime is the part of it that comes after the allowance has run out.
+pub spec fn spends_allowance_in_order(shifts: [Shift], allowance: Int) -> Bool {
+  every at, shift in shifts {
+    left = max(0, allowance - minutes_on_clock(shifts[..at]))
+    shift.overtime_minutes == max(0, shift.span.end - shift.span.start - left)
+  }
+}
+
+pub spec fn have_fewest_blocks(shifts: [Shift], block: Int) -> Bool {
+  every shift in shifts {
     (shift.overtime_blocks - 1) * block < shift.overtime_minutes <= shift.overtime_blocks * block
   }
+}
 
-  claim result.overtime
-    == contract.overtime.block_price * result.shifts.sum(shift => shift.overtime_blocks)
+// Whether there's one shift for each continuous span, and it's billed for the fewest of the
+// vendor's blocks that cover its overtime.
+pub spec fn Invoice.rounds_once_per_span(
+  self,
+  contract: Contract,
+  event_times: [Span],
+  allowance: Int,
+) -> Bool {
+  are_spans_of(@shifts.map(shift => shift.span), contract, event_times)
+    and spends_allowance_in_order(@shifts, allowance)
+    and have_fewest_blocks(@shifts, contract.overtime.block_minutes)
+    and @overtime == contract.overtime.block_price * @shifts.sum(shift => shift.overtime_blocks)
+}
+
+// Prices a contract whose events happen at `event_times`, as if it included `extra_minutes` more.
+pub fn invoice(contract: Contract, event_times: [Span], extra_minutes: Minutes = 0) -> Invoice {
+  spec allowance = contract.included_minutes + extra_minutes
+
+  claim result.rounds_once_per_span(contract, event_times, allowance)
 
   // Before it's rounded, overtime is just the time worked beyond what's included.
   claim result.shifts.sum(shift => shift.overtime_minutes)
-    == max(0, result.shifts.sum(shift => shift.span.end - shift.span.start) - allowance)
+    == max(0, minutes_on_clock(result.shifts) - allowance)
 
   duties = event_times.map(time => Span {
     start: time.start - contract.setup_minutes,
@@ -102,12 +125,14 @@ pub fn invoice(contract: Contract, event_times: [Span], extra_minutes: Minutes =
 // Spends the included time on the spans in order, and counts what's left of each as overtime.
 fn count_overtime(worked: [Span], included_minutes: Size, overtime: Overtime) -> List<Shift> {
   claim result.map(shift => shift.span) == worked
+  claim spends_allowance_in_order(result, included_minutes)
+  claim have_fewest_blocks(result, overtime.block_minutes)
+  claim result.sum(shift => shift.overtime_minutes)
+    == max(0, minutes_on_clock(result) - included_minutes)
 
   var shifts = List<Shift>(), included_left: Int = included_minutes
   for span in worked {
-    spec so_far = shifts.sum(shift => shift.span.end - shift.span.start)
-
-    invariant included_left == max(0, included_minutes - so_far)
+    invariant included_left == max(0, included_minutes - minutes_on_clock(shifts))
 
     included = min(included_left, span.minutes())
     included_left -= included
