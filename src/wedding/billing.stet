@@ -150,8 +150,10 @@ fn late_night_surcharge(overtime: Overtime, shift: Shift) -> Money {
   var surcharge: Money = 0, blocks_left = shift.overtime_blocks
 
   // Working back from the end, each rate takes the blocks that didn't begin before it.
-  for rate in overtime.late_night.sorted_by(each => -each.from.minute) {
-    earlier_blocks = max(0, rate.from.minute - overtime_start).ceil_div(overtime.block_minutes)
+  rates = overtime.late_night.sorted_by(rate => rate.from.minute)
+  for rate in reverse rates {
+    applies_from = rate.from.minute.clamp(overtime_start, shift.span.end)
+    earlier_blocks = (applies_from - overtime_start).ceil_div(overtime.block_minutes)
     if earlier_blocks >= blocks_left { continue }
     surcharge += (rate.block_price - overtime.block_price) * (blocks_left - earlier_blocks)
     blocks_left = earlier_blocks

@@ -65,6 +65,22 @@ test "overtime that crosses into a late-night rate isn't rounded twice" {
   expect billed.blocks() == [1] and billed.total() == 3200
 }
 
+test "a late-night rate may begin at any time, however far off" {
+  late_night: List<LateRate> = [
+    LateRate { from: Time { minute: Int.min_value() }, block_price: 300 },
+    LateRate { from: Time { minute: Int.max_value() }, block_price: 500 },
+  ]
+
+  // Setup puts the start of overtime before the wedding day.
+  contract = Contract {
+    ..band,
+    setup_minutes: 270,
+    overtime: Overtime { ..band.overtime, late_night },
+  }
+
+  expect invoice(contract, [from_hour(0, 30)]).total() == 3000 + 300 + 300
+}
+
 test "a meal break is owed each time that a span runs past its interval" {
   contract = Contract {
     ..band,

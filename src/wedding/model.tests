@@ -253,9 +253,7 @@ fn id_of(plan: Plan, name: Str) -> Size {
   plan.find_event(name) else panic("a plan has all of its draft's events")
 }
 
-test "several delays give the model's times, and its invoices or its breaches" (seed: u64) {
-  draft = random_draft(seed)
-  delays = random_delays(seed, draft)
+fn expect_models_quote(draft: Draft, delays: [(Text, Int)]) {
   expected = model_day(draft, delays)
   plan = Plan.of(draft)
   found = quote(plan, delays.map(((name, minutes)) => Delay { event: id_of(plan, name), minutes }))
@@ -277,6 +275,17 @@ test "several delays give the model's times, and its invoices or its breaches" (
       expect by_name(breaches) == by_name(expected.breaches)
     }
   }
+}
+
+test "several delays give the model's times, and its invoices or its breaches" (seed: u64) {
+  draft = random_draft(seed)
+  expect_models_quote(draft, random_delays(seed, draft))
+}
+
+test "any terms that a contract can hold are priced as in the model" (seed: u64, terms: Contract) {
+  var draft = random_draft(seed)
+  draft.contracts = [Contract { ..terms, events: draft.contracts[0].events }]
+  expect_models_quote(draft, random_delays(seed, draft))
 }
 
 // The library's plan of a random wedding, and the model's day for each delay to one event.
