@@ -2,7 +2,9 @@
 
 pub module
 
-import ./contract { Contract, Overtime }
+part proofs/billing
+
+import ./contract { Contract, LateRate, Overtime }
 import ./spans { are_separate, continuous_spans, is_released }
 import ./units { Minutes, Money, Span }
 
@@ -95,6 +97,15 @@ pub spec fn Invoice.rounds_once_per_span(
     and @overtime == contract.overtime.block_price * @shifts.sum(shift => shift.overtime_blocks)
 }
 
+// What late-night rates add to a shift's blocks, leaving out those before `first_block`.
+pub spec fn surcharge_from(first_block: Int, overtime: Overtime, shift: Shift) -> Money {
+  overtime_start = shift.span.end - shift.overtime_minutes
+  range_list(first_block, shift.overtime_blocks).sum(
+    block => overtime.price_at(overtime_start + block * overtime.block_minutes)
+      - overtime.block_price
+  )
+}
+
 // Prices a contract whose events happen at `event_times`, as if it included `extra_minutes` more.
 pub fn invoice(contract: Contract, event_times: [Span], extra_minutes: Minutes = 0) -> Invoice {
   spec allowance = contract.included_minutes + extra_minutes
@@ -104,6 +115,22 @@ pub fn invoice(contract: Contract, event_times: [Span], extra_minutes: Minutes =
   // Before it's rounded, overtime is just the time worked beyond what's included.
   claim result.shifts.sum(shift => shift.overtime_minutes)
     == max(0, minutes_on_clock(result.shifts) - allowance)
+
+  // The other charges follow the contract, a block, a break or a fee at a time.
+  claim result.base == contract.base_price
+  claim result.late_night == result.shifts.sum(shift => surcharge_from(0, contract.overtime, shift))
+  claim match contract.meal_break {
+    none => result.meal_breaks == 0
+    some(meal) => result.meal_breaks
+      == meal.price * result.shifts.sum(shift => meal.owed_in(shift.span.minutes()))
+  }
+
+  claim result.curfew_fees
+    == contract.curfew_fees
+      .filter(
+        fee => event_times.any(time => time.end + contract.teardown_minutes > fee.after.minute)
+      )
+      .sum(fee => fee.price)
 
   duties = event_times.map(time => Span {
     start: time.start - contract.setup_minutes,
@@ -146,19 +173,49 @@ fn count_overtime(worked: [Span], included_minutes: Size, overtime: Overtime) ->
 
 // The blocks were counted before any rate was looked at, so a change of rate never adds one.
 fn late_night_surcharge(overtime: Overtime, shift: Shift) -> Money {
+  spec length = overtime.block_minutes
+
+  proved require shift.overtime_blocks >= 0
+  proved require (shift.overtime_blocks - 1) * length < shift.overtime_minutes
+
+  claim result == surcharge_from(0, overtime, shift)
+
   overtime_start = shift.span.end - shift.overtime_minutes
   var surcharge: Money = 0, blocks_left = shift.overtime_blocks
 
   // Working back from the end, each rate takes the blocks that didn't begin before it.
   rates = overtime.late_night.sorted_by(rate => rate.from.minute)
-  for rate in reverse rates {
+  for at, rate in reverse rates {
+    invariant 0 <= blocks_left <= shift.overtime_blocks
+    invariant surcharge == surcharge_from(blocks_left, overtime, shift)
+    invariant blocks_left == 0 or every later in rates[at..] {
+      overtime_start + (blocks_left - 1) * length < later.from.minute
+    }
+
     applies_from = rate.from.minute.clamp(overtime_start, shift.span.end)
     earlier_blocks = (applies_from - overtime_start).ceil_div(overtime.block_minutes)
+    prove earlier_blocks == 0 or overtime_start + (earlier_blocks - 1) * length < rate.from.minute
     if earlier_blocks >= blocks_left { continue }
+    prove rate.from.minute <= overtime_start + earlier_blocks * length
+    prove every block in earlier_blocks..blocks_left {
+      overtime.price_at(overtime_start + block * length) == rate.block_price
+    } by {
+      prove earlier_blocks * length <= block * length <= (blocks_left - 1) * length
+      latest_rate_is_in_force(overtime, rate, overtime_start + block * length)
+    }
+
+    proof blocks_at_one_price(earlier_blocks, blocks_left, rate.block_price, overtime, shift)
     surcharge += (rate.block_price - overtime.block_price) * (blocks_left - earlier_blocks)
     blocks_left = earlier_blocks
   }
 
+  prove every block in 0..blocks_left {
+    overtime.price_at(overtime_start + block * length) == overtime.block_price
+  } by {
+    prove block * length <= (blocks_left - 1) * length
+  }
+
+  proof blocks_at_one_price(0, blocks_left, overtime.block_price, overtime, shift)
   surcharge
 }
 

@@ -2,7 +2,7 @@
 
 pub module
 
-import ./units { Minutes, PositiveMinutes, Price, Time }
+import ./units { Minutes, Money, PositiveMinutes, Price, Time }
 
 pub data Contract {
   vendor: Text,
@@ -37,6 +37,12 @@ pub data Overtime {
 // The price of a block of overtime that begins at `from` or later.
 pub data LateRate { from: Time, block_price: Price }
 
+// The price of a block that begins at this minute.
+pub spec fn Overtime.price_at(self, minute: Int) -> Money {
+  in_force = @late_night.filter(rate => rate.from.minute <= minute).max_by(rate => rate.from.minute)
+  in_force?.block_price else @block_price
+}
+
 // A paid break, owed each time that a continuous span runs past another `every_minutes`.
 pub data MealBreak { every_minutes: PositiveMinutes, price: Price }
 
@@ -48,5 +54,11 @@ pub type CurfewFees = List<CurfewFee> where it.size <= 1000
 
 // A break that would fall due just as the span ends isn't owed.
 pub fn MealBreak.owed_in(self, span_minutes: Int) -> Int {
+  claim if span_minutes > 0 {
+    result * @every_minutes < span_minutes <= (result + 1) * @every_minutes
+  } else {
+    result == 0
+  }
+
   max(0, span_minutes - 1) / @every_minutes
 }
