@@ -47,6 +47,31 @@ pub fn quote(plan: Plan, delays: [Delay]) -> Quote {
   claim result.times == schedule(plan.events, delays)
   claim (result.outcome is :possible(_)) == keeps_every_curfew(plan, result.times)
 
+  // Each vendor has one invoice, for their own contract and the times of their own events. So the
+  // rounding rule holds of the whole bill.
+  claim if result.outcome is :possible(priced) {
+    priced.invoices.size == plan.bookings.size and every at, booking in plan.bookings {
+      contract = booking.contract
+      worked = booking.events.map(id => result.times[id])
+      priced.invoices[at] == invoice(contract, worked)
+        and priced.invoices[at].rounds_once_per_span(contract, worked, contract.included_minutes)
+    }
+  }
+
+  claim if result.outcome is :possible(priced) {
+    priced.prebooking_savings.size == plan.bookings.size and every at, booking in plan.bookings {
+      worked = booking.events.map(id => result.times[id])
+      priced.prebooking_savings[at] == prebooking.saving(booking.contract, worked)
+    }
+  }
+
+  // The total is every charge on those invoices, and nothing else.
+  claim if result.outcome is :possible(priced) {
+    priced.total == priced.invoices.sum(
+      each => each.base + each.overtime + each.late_night + each.meal_breaks + each.curfew_fees
+    )
+  }
+
   times = schedule(plan.events, delays)
   breaches =
     late_events(plan, times) + plan.bookings.filter_map(booking => late_vendor(booking, times))
