@@ -39,6 +39,26 @@ pub spec fn is_in_time(end: Int, curfew: Time?) -> Bool {
   if curfew is some(limit) { end <= limit.minute } else { true }
 }
 
+// Whether the breach says when this event ends, and that's past the day's hard curfew.
+pub spec fn Breach.is_of_event(self, plan: Plan, name: Str, time: Span) -> Bool {
+  @by is :event(offender)
+    and offender == name
+    and plan.hard_curfew == @curfew
+    and @end.minute == time.end
+    and @end.minute > @curfew.minute
+}
+
+// Whether the breach says when this vendor has packed up, and that's past their hard curfew.
+pub spec fn Breach.is_of_vendor(self, booking: Booking, times: [Span]) -> Bool {
+  last_end = @end.minute - booking.contract.teardown_minutes
+  @by is :vendor(offender)
+    and offender == booking.contract.vendor
+    and booking.contract.hard_curfew == @curfew
+    and (every id in booking.events { id < times.size and times[id].end <= last_end })
+    and (any id in booking.events { times[id].end == last_end })
+    and @end.minute > @curfew.minute
+}
+
 // Works out the day with these delays, each counted from its event's planned start.
 pub fn quote(plan: Plan, delays: [Delay]) -> Quote {
   require every delay in delays { delay.event < plan.events.size }
@@ -46,6 +66,28 @@ pub fn quote(plan: Plan, delays: [Delay]) -> Quote {
   // A day has a price exactly when it keeps every hard curfew, whatever the budget.
   claim result.times == schedule(plan.events, delays)
   claim (result.outcome is :possible(_)) == keeps_every_curfew(plan, result.times)
+
+  // An impossible day lists every event and vendor that passes a hard curfew, and no other.
+  claim if result.outcome is :impossible(listed) {
+    every id, time in result.times {
+      is_in_time(time.end, plan.hard_curfew)
+        or any breach in listed { breach.is_of_event(plan, plan.events[id].name, time) }
+    }
+  }
+
+  claim if result.outcome is :impossible(listed) {
+    every booking in plan.bookings {
+      leaves_in_time(booking, result.times)
+        or any breach in listed { breach.is_of_vendor(booking, result.times) }
+    }
+  }
+
+  claim if result.outcome is :impossible(listed) {
+    every breach in listed {
+      (any id, time in result.times { breach.is_of_event(plan, plan.events[id].name, time) })
+        or any booking in plan.bookings { breach.is_of_vendor(booking, result.times) }
+    }
+  }
 
   // Each vendor has one invoice, for their own contract and the times of their own events. So the
   // rounding rule holds of the whole bill.
@@ -93,7 +135,17 @@ fn event_times(booking: Booking, times: [Span]) -> List<Span> {
 }
 
 fn late_events(plan: Plan, times: [Span]) -> List<Breach> {
+  proved require times.size == plan.events.size
+
   claim result.is_empty() == every time in times { is_in_time(time.end, plan.hard_curfew) }
+  claim every id, time in times {
+    is_in_time(time.end, plan.hard_curfew)
+      or any breach in result { breach.is_of_event(plan, plan.events[id].name, time) }
+  }
+
+  claim every breach in result {
+    any id, time in times { breach.is_of_event(plan, plan.events[id].name, time) }
+  }
 
   curfew = plan.hard_curfew else return []
   var breaches = List<Breach>()
@@ -114,6 +166,7 @@ fn late_vendor(booking: Booking, times: [Span]) -> Breach? {
   require every id in booking.events { id < times.size }
 
   claim (result is none) == leaves_in_time(booking, times)
+  claim if result is some(breach) { breach.is_of_vendor(booking, times) }
 
   contract = booking.contract
   curfew = try contract.hard_curfew
