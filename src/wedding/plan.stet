@@ -76,7 +76,67 @@ pub fn Plan.from_json(source: [u8]) -> Plan fails json.Error | Problem {
   Plan.of(json.decode_strict<Draft>(source))
 }
 
+pub spec fn is_named(events: [Event], id: Int, name: Str) -> Bool {
+  0 <= id < events.size and events[id].name == name
+}
+
+// Whether one of `events` has the name, the length and the links that the planner wrote.
+pub spec fn is_as_written(event: Event, written: DraftEvent, events: [Event]) -> Bool {
+  event.name == written.name
+    and event.minutes == written.minutes
+    and event.after.size == written.after.size
+    and every at, link in event.after {
+      is_named(events, link.event, written.after[at].event)
+        and link.gap == written.after[at].gap_minutes
+    }
+}
+
+// Whether an event's links would let it start at `start`, if the others start as planned.
+pub spec fn links_allow(event: Event, start: Int, events: [Event]) -> Bool {
+  every link in event.after {
+    events.get(link.event) is some(before)
+      and start >= before.earliest.minute + before.minutes + link.gap
+  }
+}
+
+// Whether an event is planned for the first minute that `not_before` and its links allow.
+pub spec fn is_planned_from(event: Event, not_before: Int, events: [Event]) -> Bool {
+  start = event.earliest.minute
+  start >= not_before
+    and links_allow(event, start, events)
+    and (start == not_before or not links_allow(event, start - 1, events))
+}
+
 pub fn Plan.of(draft: Draft) -> Plan fails Problem {
+  claim if succeeds {
+    result.hard_curfew == draft.hard_curfew and result.budget == draft.budget
+  }
+
+  // The plan has each of the draft's events once, and no others.
+  claim if succeeds {
+    result.events.size == draft.events.size and result.events.all_distinct(event => event.name)
+  }
+
+  claim if succeeds {
+    every written in draft.events {
+      any event in result.events {
+        is_as_written(event, written, result.events)
+          and is_planned_from(event, written.at?.minute else 0, result.events)
+      }
+    }
+  }
+
+  // Each contract keeps all of its terms, and is tied to just the events that it names.
+  claim if succeeds {
+    result.bookings.map(booking => booking.contract) == draft.contracts
+  }
+
+  claim if succeeds {
+    every booking in result.bookings {
+      booking.events.map(id => result.events[id].name) == booking.contract.events
+    }
+  }
+
   check_draft(draft)
   ordered = in_link_order(draft.events)
   ids = positions(ordered)
@@ -101,6 +161,11 @@ pub fn Plan.of(draft: Draft) -> Plan fails Problem {
 }
 
 pub fn Plan.find_event(self, name: Str) -> EventId? {
+  claim match result {
+    some(id) => is_named(@events, id, name)
+    none => every event in @events { event.name != name }
+  }
+
   @events.find_where(event => event.name == name)
 }
 
@@ -109,6 +174,8 @@ pub fn Plan.is_over_budget(self, total: Money) -> Bool {
 }
 
 fn check_draft(draft: Draft) {
+  claim if succeeds { draft.events.all_distinct(event => event.name) }
+
   var names = Set<Text>(), vendors = Set<Text>()
   for event in draft.events {
     if not names.add(event.name) { fail Problem.repeated_event(event.name) }
@@ -132,12 +199,22 @@ fn check_draft(draft: Draft) {
 }
 
 fn positions(events: [DraftEvent]) -> Map<Text, EventId> {
+  claim every name, id in result { id < events.size and events[id].name == name }
+
   var ids = Map<Text, EventId>()
   for id, event in events { ids[event.name] = id }
   ids
 }
 
 fn in_link_order(events: [DraftEvent]) -> List<DraftEvent> {
+  proved require events.all_distinct(event => event.name)
+
+  claim if succeeds {
+    result.size == events.size and every event in events { result.has(event) }
+  }
+
+  claim if succeeds { result.all_distinct(event => event.name) }
+
   ids = positions(events)
   waits_for =
     graph.Graph.of(events, (edges, event) => for link in event.after { edges.add(ids[link.event]) })
@@ -145,11 +222,36 @@ fn in_link_order(events: [DraftEvent]) -> List<DraftEvent> {
     fail Problem.cycle(cycle.nodes.map(id => events[id].name))
   }
 
-  order.map(id => events[id])
+  ordered = order.map(id => events[id])
+  prove every id in 0..events.size { order.has(u32(id)) }
+  prove every event in events { ordered.has(event) }
+
+  // Every event is there, which leaves no room for one to be there twice.
+  proof pigeonhole(events, event => event.name, ordered.map(event => event.name))
+  ordered
 }
 
 fn pinned_to_planned_starts(take events: List<Event>) -> List<Event> {
-  for id, time in schedule(events, []) {
+  claim if succeeds { result.size == (old events).size }
+  claim if succeeds {
+    every id, event in old events {
+      result[id] == Event { ..event, earliest: result[id].earliest }
+        and is_planned_from(result[id], event.earliest.minute, result)
+    }
+  }
+
+  times = schedule(events, [])
+  for id, time in times {
+    invariant events.size == times.size
+    invariant every at, event in old events {
+      events[at]
+        == if at < id {
+          Event { ..event, earliest: Time { minute: times[at].start } }
+        } else {
+          event
+        }
+    }
+
     if time.end > minutes_per_week { fail Problem.too_late(events[id].name) }
     events[id].earliest = Time { minute: time.start }
   }
