@@ -107,7 +107,35 @@ pub spec fn is_planned_from(event: Event, not_before: Int, events: [Event]) -> B
     and (start == not_before or not links_allow(event, start - 1, events))
 }
 
+pub spec fn Draft.has_event(self, name: Str) -> Bool {
+  any event in @events { event.name == name }
+}
+
+pub spec fn Draft.can_start(self, event: DraftEvent) -> Bool {
+  (event.at is not none or event.after.size > 0)
+    and every link in event.after { @has_event(link.event) }
+}
+
+pub spec fn Draft.can_book(self, contract: Contract) -> Bool {
+  contract.events.size > 0 and every name in contract.events { @has_event(name) }
+}
+
+// Whether its names are distinct and known, and it leaves out nothing that's needed.
+pub spec fn Draft.is_well_formed(self) -> Bool {
+  @events.all(event => @can_start(event))
+    and @contracts.all(contract => @can_book(contract))
+    and @events.all_distinct(event => event.name)
+    and @contracts.all_distinct(contract => contract.vendor)
+    and @contracts.size <= 1000
+}
+
 pub fn Plan.of(draft: Draft) -> Plan fails Problem {
+  claim if draft.is_well_formed() {
+    succeeds or fails :cycle(_) or fails :too_late(_)
+  } else {
+    fails
+  }
+
   claim if succeeds {
     result.hard_curfew == draft.hard_curfew and result.budget == draft.budget
   }
@@ -152,12 +180,13 @@ pub fn Plan.of(draft: Draft) -> Plan fails Problem {
     events: contract.events.map(name => ids[name]),
   })
 
-  Plan {
-    events: pinned_to_planned_starts(events),
-    bookings,
-    hard_curfew: draft.hard_curfew,
-    budget: draft.budget,
+  planned = pinned_to_planned_starts(events)
+  prove every id, written in ordered { is_as_written(planned[id], written, planned) }
+  prove every id, written in ordered {
+    is_planned_from(planned[id], written.at?.minute else 0, planned)
   }
+
+  Plan { events: planned, bookings, hard_curfew: draft.hard_curfew, budget: draft.budget }
 }
 
 pub fn Plan.find_event(self, name: Str) -> EventId? {
@@ -174,14 +203,18 @@ pub fn Plan.is_over_budget(self, total: Money) -> Bool {
 }
 
 fn check_draft(draft: Draft) {
-  claim if succeeds { draft.events.all_distinct(event => event.name) }
+  claim succeeds == draft.is_well_formed()
 
   var names = Set<Text>(), vendors = Set<Text>()
   for event in draft.events {
     if not names.add(event.name) { fail Problem.repeated_event(event.name) }
   }
 
-  for event in draft.events {
+  prove draft.events.all_distinct(event => event.name)
+  prove every name in names { draft.has_event(name) }
+  for at, event in draft.events {
+    invariant every done in draft.events[..at] { draft.can_start(done) }
+
     if event.at is none and event.after.is_empty() { fail Problem.no_start(event.name) }
     for link in event.after {
       if not names.has(link.event) { fail Problem.unknown_event(link.event, event.name) }
@@ -189,7 +222,13 @@ fn check_draft(draft: Draft) {
   }
 
   if draft.contracts.size > max_contracts { fail Problem.too_many_contracts }
-  for contract in draft.contracts {
+  for at, contract in draft.contracts {
+    invariant every done in draft.contracts[..at] {
+      draft.can_book(done) and vendors.has(done.vendor)
+    }
+
+    invariant draft.contracts[..at].all_distinct(done => done.vendor)
+
     if not vendors.add(contract.vendor) { fail Problem.repeated_vendor(contract.vendor) }
     if contract.events.is_empty() { fail Problem.no_events(contract.vendor) }
     for name in contract.events {

@@ -65,3 +65,57 @@ test "a bad term is refused" {
   expect load([dinner, dance], [band.replace("100", late + "150}]")]).bookings.size == 1
   expect load([dinner, dance], [band.replace(good, bad)]) fails json.Error { .. }
 }
+
+test "a plan may be as large as its limits" {
+  last_hour = dinner.replace("18:00", "23:00+6")
+  expect refusal([last_hour.replace("90", "60")], []) == "accepted"
+  expect refusal([last_hour.replace("90", "61")], [])
+    == `"dinner" ends more than a week after the wedding day begins`
+
+  bands = List.filled_by(1000, number => band.replace("band", "band {number}"))
+  expect refusal([dinner, dance], [bands.join(",")]) == "accepted"
+}
+
+// Whether some of the events can never start, since each waits for another of them.
+fn is_stuck(events: [DraftEvent]) -> Bool {
+  var started = Set<Text>()
+  for _ in events {
+    for event in events {
+      if event.after.all(link => started.has(link.event)) { started.add(event.name) }
+    }
+  }
+
+  started.size < events.size
+}
+
+test "of all the ways to link four events, just those with a cycle are refused" {
+  for links in 0..1 << 16 {
+    events = List.filled_by(4, id => DraftEvent {
+      name: "e{id}",
+      minutes: 10,
+      at: Time { minute: 600 },
+      after: [0, 1, 2, 3]
+        .filter(other => ((links >> (4 * id + other)) & 1) == 1)
+        .map(other => DraftLink { event: "e{other}" }),
+    })
+
+    if is_stuck(events) {
+      expect Plan.of(Draft { events }) fails Problem.cycle(_)
+    } else {
+      expect Plan.of(Draft { events }).events.size == 4
+    }
+  }
+}
+
+test "a curfew or a link can't be lost to a misspelled or repeated field" {
+  valid = `{"hard_curfew": "23:00", "events": [` + dinner + "," + dance + "]}"
+  (good, bad) = each(
+    ("hard_curfew", "hardCurfew"),
+    (`"23:00"`, `"23:00", "hard_curfew": null`),
+    ("after", "follows"),
+    ("gap_minutes", "gap"),
+  )
+
+  expect Plan.from_json(valid).hard_curfew == Time { minute: 1380 }
+  expect Plan.from_json(valid.replace(good, bad)) fails json.Error { .. }
+}
