@@ -5,12 +5,14 @@
 
 pub module
 
+part proofs/outlook
+
 import ./billing { Charge }
 import ./plan { Plan }
 import ./prebooking { Window, windows }
 import ./quote { Bill, Breach, Outcome, quote }
-import ./timeline { Delay, EventId }
-import ./units { Minutes, Money }
+import ./timeline { Delay, Event, EventId, is_schedule, may_start }
+import ./units { Minutes, Money, Span }
 
 pub data Outlook {
   up_to: Minutes,   // The longest delay that was asked about.
@@ -64,8 +66,25 @@ pub fn outlook(plan: Plan, event: EventId, up_to: Minutes) -> Outlook fails Impo
   // It covers every delay as far as `up_to`, or the first that's impossible.
   claim fails == (bill_after(plan, event, 0) is none)
   claim if succeeds { 0 <= result.free_slack <= result.last_possible() <= up_to }
+  claim if succeeds { result.up_to == up_to }
   claim if succeeds and result.last_possible() < up_to {
     bill_after(plan, event, result.last_possible() + 1) is none
+  }
+
+  // Every delay before the cutoff is possible. Every one from there on is impossible, even beyond
+  // `up_to`.
+  claim if succeeds {
+    every delay in 0..=result.last_possible() { bill_after(plan, event, delay) is not none }
+  }
+
+  claim if succeeds and result.cutoff is some(first) {
+    first.delay <= up_to and outcome_after(plan, event, first.delay) == :impossible(first.breaches)
+  }
+
+  claim if succeeds and result.cutoff is some(first) {
+    every delay: Minutes {
+      delay < first.delay or bill_after(plan, event, delay) is none
+    }
   }
 
   // No delay within the free slack raises the bill or passes a hard curfew, and one more minute
@@ -107,12 +126,18 @@ pub fn outlook(plan: Plan, event: EventId, up_to: Minutes) -> Outlook fails Impo
 // Returns the bill for each delay from 0. It stops at the first that's impossible, since a longer
 // delay never brings an event forward.
 fn bills_by_delay(plan: Plan, event: EventId, up_to: Minutes) -> (List<Bill>, Cutoff?) {
+  proved require event < plan.events.size
+
   claim result.0.size <= up_to + 1
   claim every delay, bill in result.0 { bill_after(plan, event, delay) == bill }
   claim match result.1 {
     some(cutoff) => cutoff.delay == result.0.size
       and cutoff.delay <= up_to
       and bill_after(plan, event, cutoff.delay) is none
+      and outcome_after(plan, event, cutoff.delay) == :impossible(cutoff.breaches)
+      and every delay: Minutes {
+        delay < cutoff.delay or bill_after(plan, event, delay) is none
+      }
     none => result.0.size == up_to + 1
   }
 
@@ -120,7 +145,15 @@ fn bills_by_delay(plan: Plan, event: EventId, up_to: Minutes) -> (List<Bill>, Cu
   for delay in 0..up_to + 1 {
     match take outcome_after(plan, event, delay) {
       :possible(bill) => bills.push(bill)
-      :impossible(breaches) => return (bills, Cutoff { delay, breaches })
+      :impossible(breaches) => {
+        prove every longer: Minutes {
+          if longer >= delay { bill_after(plan, event, longer) is none }
+        } by {
+          stays_impossible(plan, event, delay, longer)
+        }
+
+        return (bills, Cutoff { delay, breaches })
+      }
     }
   }
 

@@ -5,7 +5,7 @@ pub module
 import ./billing { Invoice, invoice }
 import ./plan { Booking, Plan }
 import ./prebooking
-import ./timeline { Delay, schedule }
+import ./timeline { Delay, is_schedule, schedule }
 import ./units { Money, Span, Time }
 
 // `times` has an item for each of the plan's events.
@@ -63,8 +63,10 @@ pub spec fn Breach.is_of_vendor(self, booking: Booking, times: [Span]) -> Bool {
 pub fn quote(plan: Plan, delays: [Delay]) -> Quote {
   require every delay in delays { delay.event < plan.events.size }
 
-  // A day has a price exactly when it keeps every hard curfew, whatever the budget.
   claim result.times == schedule(plan.events, delays)
+  claim is_schedule(result.times, plan.events, delays)
+
+  // A day has a price exactly when it keeps every hard curfew, whatever the budget.
   claim (result.outcome is :possible(_)) == keeps_every_curfew(plan, result.times)
 
   // An impossible day lists every event and vendor that passes a hard curfew, and no other.

@@ -31,18 +31,20 @@ pub spec fn may_start(event: Event, id: Int, delays: [Delay], times: [Span], sta
     }
 }
 
+// Whether each event keeps its length, and starts as soon as it may.
+pub spec fn is_schedule(times: [Span], events: [Event], delays: [Delay]) -> Bool {
+  times.size == events.size and every id, event in events {
+    times[id].end == times[id].start + event.minutes
+      and may_start(event, id, delays, times[..id], times[id].start)
+      and not may_start(event, id, delays, times[..id], times[id].start - 1)
+  }
+}
+
 // Returns when each event happens.
 pub fn schedule(events: [Event], delays: [Delay]) -> List<Span> {
   require is_in_link_order(events)
 
-  claim result.size == events.size
-
-  // Each event keeps its length, and starts as soon as it may.
-  claim every id, event in events { result[id].end == result[id].start + event.minutes }
-  claim every id, event in events { may_start(event, id, delays, result[..id], result[id].start) }
-  claim every id, event in events {
-    not may_start(event, id, delays, result[..id], result[id].start - 1)
-  }
+  claim is_schedule(result, events, delays)
 
   var times = List<Span>()
   for id, event in events {
