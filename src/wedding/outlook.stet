@@ -9,7 +9,7 @@ part proofs/outlook
 
 import ./billing { Charge }
 import ./plan { Plan }
-import ./prebooking { Window, windows }
+import ./prebooking { Window, are_in_order, is_in_a_window, windows }
 import ./quote { Bill, Breach, Outcome, quote }
 import ./timeline { Delay, Event, EventId, is_schedule, may_start }
 import ./units { Minutes, Money, Span }
@@ -39,6 +39,12 @@ fn outcome_after(plan: Plan, event: EventId, delay: Minutes) -> Outcome {
 
 // The bill if this event is delayed, or none if the day would be impossible.
 pub fn bill_after(plan: Plan, event: EventId, delay: Minutes) -> Bill? {
+  // The claims below rest on this function, and the code shares `outcome_after` with it.
+  claim match quote(plan, [Delay { event, minutes: delay }]).outcome {
+    :possible(priced) => result == priced
+    :impossible(_) => result is none
+  }
+
   if outcome_after(plan, event, delay) is :possible(bill) { bill } else { none }
 }
 
@@ -53,6 +59,13 @@ pub spec fn is_jump(plan: Plan, event: EventId, delay: Minutes) -> Bool {
     and bill_after(plan, event, delay - 1) is some(before)
     and bill_after(plan, event, delay) is some(after)
     and after.total != before.total
+}
+
+// What prebooking another hour for the booking at `at` saves. `quote` claims that each of a bill's
+// savings is that contract's `prebooking.saving`.
+pub spec fn saving_after(plan: Plan, event: EventId, delay: Minutes, at: Int) -> Money? {
+  bill = try bill_after(plan, event, delay)
+  try bill.prebooking_savings.get(at)
 }
 
 // The longest delay that was priced.
@@ -111,6 +124,36 @@ pub fn outlook(plan: Plan, event: EventId, up_to: Minutes) -> Outlook fails Impo
       0 < jump.delay <= up_to
         and is_jump(plan, event, jump.delay)
         and bill_after(plan, event, jump.delay)?.total == jump.total
+    }
+  }
+
+  claim if succeeds {
+    every at in 1..result.jumps.size { result.jumps[at - 1].delay < result.jumps[at].delay }
+  }
+
+  // Each vendor's prebooking is advised once at every delay where it's cheaper, with what it saves
+  // there, and at no other.
+  claim if succeeds {
+    result.prebooking.size == plan.bookings.size
+      and every runs in result.prebooking { are_in_order(runs) }
+  }
+
+  claim if succeeds {
+    every at, runs in result.prebooking {
+      every delay in 0..=result.last_possible() {
+        saving_after(plan, event, delay, at) is none or is_in_a_window(delay, runs)
+      }
+    }
+  }
+
+  claim if succeeds {
+    every at, runs in result.prebooking {
+      every run in runs {
+        0 <= run.first_delay <= run.last_delay <= result.last_possible()
+          and every delay in run.first_delay..=run.last_delay {
+            saving_after(plan, event, delay, at) == run.saving
+          }
+      }
     }
   }
 
@@ -175,6 +218,8 @@ fn jumps(plan: Plan, bills: [Bill]) -> List<Jump> {
   claim every delay in 1..bills.size {
     bills[delay].total == bills[delay - 1].total or any jump in result { jump.delay == delay }
   }
+
+  claim every at in 1..result.size { result[at - 1].delay < result[at].delay }
 
   var found = List<Jump>()
   for delay in 1..bills.size {

@@ -34,8 +34,13 @@ pub spec fn is_in_a_window(delay: Int, runs: [Window]) -> Bool {
   any run in runs { run.first_delay <= delay <= run.last_delay }
 }
 
+pub spec fn are_in_order(runs: [Window]) -> Bool {
+  every at in 1..runs.size { runs[at - 1].last_delay < runs[at].first_delay }
+}
+
 // Sums up a list that has one vendor's saving at each delay from 0.
 pub fn windows(savings: [Money?]) -> List<Window> {
+  claim are_in_order(result)
   claim every run in result { 0 <= run.first_delay <= run.last_delay < savings.size }
   claim every run in result {
     every delay in run.first_delay..=run.last_delay { savings[delay] == run.saving }
