@@ -1,6 +1,9 @@
 // These tests run the real main on a simulated machine.
 
+import json
 import server/scenarios { CommandResult, run_command, write_file }
+import ./wedding/model { model_day, random_delays, random_draft }
+import ./wedding/units { Time }
 
 // wedding/samples.tests describes this plan.
 const evening: Str = embed "../test/evening.json"
@@ -129,5 +132,84 @@ test "bad input is refused" with scenarios {
 
     expect run_command("bill -", input: evening_with(`"hard_curfew": "01:00"`)).stderr
       .contains("00:30+1")
+  })
+}
+
+test "slack shows a fall in the total, advice for one delay, and each breach at the cutoff"
+    with scenarios {
+  // The band's included hour moves with the toast, and the dance follows 10 idle minutes later.
+  plan = `{"hard_curfew": "19:05", "events": [{"name": "toast", "at": "18:00", "minutes": 5},`
+    + `{"name": "dance", "at": "18:15", "minutes": 46, "after": [{"event": "toast"}]}],`
+    + `"contracts": [{"vendor": "band", "events": ["toast", "dance"], "base_price": 900,`
+    + `"included_minutes": 60, "overtime": {"block_minutes": 30, "block_price": 200},`
+    + `"prebook_hour_price": 150, "hard_curfew": "19:05"}]}`
+  expected = """
+    Total: 1,100.00
+
+    toast at 18:00: 14 min of free slack
+       +1 min      900.00  band overtime -200.00
+      +15 min  impossible  dance ends at 19:06, past the hard curfew of 19:05; band finishes at 19:06, past the hard curfew of 19:05
+      Prebooking another hour of band saves 50.00 at +0 min
+
+    """
+  with_evening(() => {
+    expect run_command("slack - --event toast", input: plan) == CommandResult { stdout: expected }
+  })
+}
+
+test "a name in a plan can't control the terminal" with scenarios {
+  input = evening
+    .replace("dinner", `\u001b[2Jdinner`)
+    .replace("venue", `\u001b[2Jvenue`)
+    .replace("5000", `5000, "prebook_hour_price": 450`)
+  with_evening(() => {
+    for command in ["bill -", "bill - --delay dance=61", "slack -"] {
+      printed = run_command(command, input: input).stdout
+      expect printed.contains("[2Jdinner") and printed.contains("[2Jvenue")
+      expect not printed.bytes.has(0x1b)
+    }
+  })
+}
+
+test "bill prints the model's total, or no price if the model passes a hard curfew" (seed: u64)
+    with scenarios {
+  draft = random_draft(seed)
+  delays = random_delays(seed, draft)
+  command = "bill -" + delays.map(((name, minutes)) => " --delay {name}={minutes}").join("")
+  with_evening(() => {
+    answer = run_command(command, input: json.encode(draft))
+    if model_day(draft, delays).total() is some(total) {
+      expect answer.exit_code == 0
+      expect answer.stdout.contains("\nTotal: {total.text().with_commas()}")
+    } else {
+      expect answer.exit_code == 1
+      expect answer.stdout.contains("\nImpossible") and not answer.stdout.contains("Total")
+    }
+  })
+}
+
+test "slack prints the model's free slack for every event" (seed: u64) with scenarios {
+  draft = random_draft(seed)
+  with_evening(() => {
+    answer = run_command("slack -", input: json.encode(draft))
+    planned = model_day(draft, []).total() else {
+      expect answer.exit_code == 1 and not answer.stdout.contains("free slack")
+      return
+    }
+
+    expect answer.exit_code == 0
+    for name, (start, _) in model_day(draft, []).times {
+      var free = 0
+      while free < 120
+          and model_day(draft, [(name, free + 1)]).total() is some(total)
+          and total <= planned {
+        free += 1
+      }
+
+      minutes = if free == 120 { "at least 120" } else { "{free}" }
+      expect answer.stdout.contains(
+        "\n{name} at {Time { minute: start }}: {minutes} min of free slack\n"
+      )
+    }
   })
 }

@@ -41,5 +41,9 @@ expect_text out 'dance at 20:00: 20 min of free slack'
 expect_exit 2 "$PROGRAM" bill missing
 expect_text err 'no such file or folder'
 
+# A bill that couldn't be written mustn't look like one that was.
+expect_exit 3 sh -c '"$PROGRAM" bill plan.json > /dev/full'
+expect_text err 'the output is incomplete'
+
 expect_exit 0 "$PROGRAM" --help
 expect_text out usage

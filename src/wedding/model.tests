@@ -108,10 +108,10 @@ fn block_price(overtime: Overtime, minute: Int) -> Money {
 }
 
 // The invoices are worked out even if the day is impossible.
-data Day { times: Map<Text, (Int, Int)>, invoices: List<Invoice>, breaches: List<Breach> }
+pub data Day { times: Map<Text, (Int, Int)>, invoices: List<Invoice>, breaches: List<Breach> }
 
 // Each delay is an event's name and some minutes.
-fn model_day(draft: Draft, delays: [(Text, Int)]) -> Day {
+pub fn model_day(draft: Draft, delays: [(Text, Int)]) -> Day {
   planned = settle(draft, [])
   times = settle(draft, delays.map(((name, minutes)) => (name, planned[name].0 + minutes)))
   var invoices = List<Invoice>(), breaches = List<Breach>()
@@ -144,7 +144,7 @@ fn items(owed: Invoice) -> List<(Charge, Money)> {
 }
 
 // Returns none if the day is impossible.
-fn Day.total(self) -> Money? {
+pub fn Day.total(self) -> Money? {
   if not @breaches.is_empty() { return none }
   @invoices.sum(owed => items(owed).sum(item => item.1))
 }
@@ -225,7 +225,7 @@ fn random_contract(edit rng: random.Rng, number: Int, event_count: Int) -> Contr
   }
 }
 
-fn random_draft(seed: u64) -> Draft {
+pub fn random_draft(seed: u64) -> Draft {
   var rng = random.new(seed)
   var events = List.filled_by(1 + rng.below(6), number => random_event(edit rng, number))
   rng.shuffle(edit events)
@@ -241,7 +241,7 @@ fn random_draft(seed: u64) -> Draft {
 }
 
 // An event may be delayed twice, and one delay in ten may be as long as a week.
-fn random_delays(seed: u64, draft: Draft) -> List<(Text, Int)> {
+pub fn random_delays(seed: u64, draft: Draft) -> List<(Text, Int)> {
   var rng = random.new(~seed)
   List.filled_by(rng.below(5), _ => {
     longest = if rng.below(10) == 0 { 7 * 24 * 60 } else { 120 }
