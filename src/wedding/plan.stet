@@ -70,6 +70,7 @@ pub type Plan {
 }
   where is_in_link_order(events),
     bookings.all(booking => booking.events.all(id => id < events.size))
+  claim every event in @events { links_allow(event, event.earliest.minute, @events) }
 
 // An unknown field is refused, since a misspelled term would otherwise drop out of the bill.
 pub fn Plan.from_json(source: [u8]) -> Plan fails json.Error | Problem {

@@ -2,10 +2,12 @@
 
 pub module
 
+part proofs/quote
+
 import ./billing { Invoice, invoice }
-import ./plan { Booking, Plan }
+import ./plan { Booking, Draft, Plan, links_allow }
 import ./prebooking
-import ./timeline { Delay, is_schedule, schedule }
+import ./timeline { Delay, is_schedule, may_start, schedule }
 import ./units { Money, Span, Time }
 
 // `times` has an item for each of the plan's events.
@@ -66,6 +68,13 @@ pub fn quote(plan: Plan, delays: [Delay]) -> Quote {
   claim result.times == schedule(plan.events, delays)
   claim is_schedule(result.times, plan.events, delays)
 
+  // Nothing moves without a delay, so a delay of 0 gives the day as it was planned.
+  claim if delays.all(delay => delay.minutes == 0) {
+    every id, event in plan.events { result.times[id].start == event.earliest.minute }
+  } by {
+    none_moves(plan, delays, result.times, plan.events.size)
+  }
+
   // A day has a price exactly when it keeps every hard curfew, whatever the budget.
   claim (result.outcome is :possible(_)) == keeps_every_curfew(plan, result.times)
 
@@ -122,6 +131,23 @@ pub fn quote(plan: Plan, delays: [Delay]) -> Quote {
   if not breaches.is_empty() { return Quote { times, outcome: :impossible(breaches) } }
 
   Quote { times, outcome: :possible(bill(plan.bookings, times)) }
+}
+
+// No day gets a price if it runs past a hard curfew that the planner wrote.
+pub proof fn priced_day_keeps_written_curfews(draft: Draft, delays: [Delay]) {
+  require every delay in delays { delay.event < draft.events.size }
+
+  claim if Plan.of(draft) returns plan
+      and quote(plan, delays) returns day
+      and day.outcome is :possible(_) {
+    every id, event in plan.events {
+      end = day.times[id].end
+      is_in_time(end, draft.hard_curfew) and every contract in draft.contracts {
+        not contract.events.has(event.name)
+          or is_in_time(end + contract.teardown_minutes, contract.hard_curfew)
+      }
+    }
+  }
 }
 
 fn bill(bookings: [Booking], times: [Span]) -> Bill {
