@@ -186,6 +186,7 @@ fn late_night_surcharge(overtime: Overtime, shift: Shift) -> Money {
   // Working back from the end, each rate takes the blocks that didn't begin before it.
   rates = overtime.late_night.sorted_by(rate => rate.from.minute)
   for at, rate in reverse rates {
+    // The blocks that are left all begin before the rates that are done.
     invariant 0 <= blocks_left <= shift.overtime_blocks
     invariant surcharge == surcharge_from(blocks_left, overtime, shift)
     invariant blocks_left == 0 or every later in rates[at..] {
@@ -209,13 +210,13 @@ fn late_night_surcharge(overtime: Overtime, shift: Shift) -> Money {
     blocks_left = earlier_blocks
   }
 
+  // The rest begin before every rate, and add nothing.
   prove every block in 0..blocks_left {
     overtime.price_at(overtime_start + block * length) == overtime.block_price
   } by {
     prove block * length <= (blocks_left - 1) * length
   }
 
-  proof blocks_at_one_price(0, blocks_left, overtime.block_price, overtime, shift)
   surcharge
 }
 

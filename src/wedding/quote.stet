@@ -5,9 +5,9 @@ pub module
 part proofs/quote
 
 import ./billing { Invoice, invoice }
-import ./plan { Booking, Draft, Plan, links_allow }
+import ./plan { Booking, Draft, Plan }
 import ./prebooking
-import ./timeline { Delay, is_schedule, may_start, schedule }
+import ./timeline { Delay, is_schedule, schedule }
 import ./units { Money, Span, Time }
 
 // `times` has an item for each of the plan's events.

@@ -9,8 +9,6 @@ proof fn latest_rate_is_in_force(overtime: Overtime, rate: LateRate, minute: Int
   }
 
   claim overtime.price_at(minute) == rate.block_price
-
-  prove every other in overtime.late_night { other.from != rate.from or other == rate }
 }
 
 proof fn blocks_at_one_price(first: Int, end: Int, price: Money, overtime: Overtime, shift: Shift) {

@@ -33,6 +33,8 @@ proof fn none_ends_earlier(
   if count > 0 {
     last = count - 1
     none_ends_earlier(events, shorter, longer, early, late, last)
+
+    // The shorter delay allows the later start too, and an event starts as soon as it may.
     prove may_start(events[last], last, [shorter], early[..last], late[last].start)
   }
 }

@@ -8,11 +8,5 @@ proof fn none_moves(plan: Plan, delays: [Delay], times: [Span], count: Int) {
 
   claim every id in 0..count { times[id].start == plan.events[id].earliest.minute }
 
-  if count > 0 {
-    last = count - 1
-    event = plan.events[last]
-    none_moves(plan, delays, times, last)
-    prove links_allow(event, event.earliest.minute, plan.events)
-    prove may_start(event, last, delays, times[..last], event.earliest.minute)
-  }
+  if count > 0 { none_moves(plan, delays, times, count - 1) }
 }
