@@ -88,13 +88,30 @@ fn main() {
 
 ## What's proved, and what's tested
 
-These are proved of the library, for every call that returns:
+These are proved of the library, from a `Draft` to a `Quote` or an `Outlook`:
 
-- No delay within an event's free slack raises the total or passes a hard curfew. One more minute does, unless the slack reaches the longest delay that was tried.
-- Each span is billed for the fewest of its vendor's blocks that cover its overtime, and spans are only ever split at a release gap. Before rounding, overtime adds up to the time on the clock beyond what's included.
-- A timeline is impossible exactly when it passes a hard curfew, whatever the budget.
-- Each event keeps its length, and starts as soon as its time, its delay and its links allow.
-- The jumps are exactly the delays at which the total changes, as far as the longest delay tried or the reported cutoff.
-- One contract's prebooking saving is the difference between its two bills, and is given exactly when prebooking is cheaper.
+- **The plan** keeps the events, lengths, links, contracts, curfews and budget that the planner wrote, and ties each contract to just the events that it names. A draft is refused for a repeated or unknown name, an event with no start, a contract with no events or more than 1,000 contracts. Any other refusal reports a cycle or an end after the week. That those two are reported rightly is only tested.
+- **Each event** keeps its length, and starts as soon as its time, its delays and its links allow. With no delay, nothing moves.
+- **A timeline is impossible** exactly when it passes a hard curfew, whatever the budget. It then lists every event and vendor that's late, with the right times, and no other.
+- **A vendor's spans** cover their events, setup and packing up, and reach no further. They're split at every release gap, and nowhere else.
+- **Overtime** is the time on the clock after the included time has run out. Each span is billed for the fewest of its vendor's blocks that cover its overtime.
+- **The other charges** follow the contract: its base price, the late-night rate in force as each block begins, the meal breaks that each span runs past, and each curfew fee that the vendor leaves after.
+- **A bill** has one such invoice for each contract, and its total is the sum of their charges.
+- **Free slack.** No delay within it raises the total or passes a hard curfew. One more minute does, unless the slack reaches the longest delay that was tried.
+- **The cutoff.** Every delay before it is possible, and every one from there on is impossible, even beyond those that were tried. With no cutoff, all that were tried are possible.
+- **The jumps** are exactly the delays at which the total changes, in order and each with its total, as far as the longest delay tried or the cutoff.
+- **Prebooking** is advised for a vendor at exactly those of the same delays where another hour would be cheaper. The saving is the difference between the contract's two bills.
 
-The rest is only tested. A separate minute-by-minute model checks, on random weddings, the amounts in a total (setup, going off the clock, late-night rates, meal breaks and curfew fees), the matching of names to events, that the cutoff is the first impossible delay, and the delays at which each vendor's prebooking is advised. Reading a plan and printing the reports are tested on examples. Arithmetic is checked for overflow as it runs, and a script bills the dearest plan that the limits allow.
+The proofs cover calls that return, so they don't rule out a panic. They take the claims of Stet's own libraries as given, such as those of sorting a list or a graph.
+
+These are only tested:
+
+- A separate minute-by-minute model checks each cause of a jump, that no breach is listed twice, and the breaches with which `outlook` refuses an impossible day. It also checks the proved answers, in case a claim misstates a rule. It uses random weddings, with up to four delays at once of up to a week each, and outlooks of up to four hours.
+- Cycles are tried for every way to link four events, and the end of the week on examples.
+- The command's total, free slack and exit code are compared with the model on random weddings. The rest of reading JSON, times and options, marking a total as over budget, and printing is tested on examples.
+
+These are checked at run time:
+
+- Lengths, prices and late-night rates are checked against their limits as a value is read or made. JSON that breaks one is refused, and a caller's code that does panics. So does passing an event id that the plan doesn't have.
+- Each plan is checked to have put every event after those that it follows.
+- Arithmetic is checked for overflow, and a script bills the dearest plan that the limits allow.
