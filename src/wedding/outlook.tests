@@ -34,6 +34,17 @@ test "a day that's already impossible has no slack" {
   expect outlook(plan, drinks, 120) fails Impossible { .. }
 }
 
+test "a day that's already impossible has each of its breaches listed" {
+  curfew = Time { minute: 1379 }
+  var draft = Draft { ..evening(), hard_curfew: curfew }
+  draft.contracts[2].hard_curfew = curfew
+  expect outlook(Plan.of(draft), drinks, 120) fails Impossible { breaches }
+    and breaches == [
+      Breach { by: :event("dance"), end: Time { minute: 1380 }, curfew },
+      Breach { by: :vendor("venue"), end: Time { minute: 1410 }, curfew },
+    ]
+}
+
 test "a bill that falls and comes back is still free" {
   // The photographer begins 5 minutes into overtime, which later drinks take away.
   var draft = evening()
