@@ -64,15 +64,17 @@ A plan is a JSON file such as [examples/garden.json](examples/garden.json). Time
 
 ## The library
 
-It's in src/wedding/, and does no input or output. Make a `Plan` from JSON, or from a `Draft` with `Plan.of`. Then `quote` prices the day with any delays, and `outlook` gives an event's free slack, jumps and prebooking advice. This program runs from a file in src/.
+It's in src/wedding/, and does no input or output. Make a `Plan` from JSON, or from a `Draft` with `Plan.of`. Then `quote` prices the day with any delays, and `outlook` gives an event's free slack, jumps and prebooking advice.
+
+To use it from another project, run `stet add THIS_FOLDER/src/wedding local/wedding` there. This program then runs with a copy of the example beside it.
 
 ```stet
-import ./wedding/outlook { outlook }
-import ./wedding/plan { Plan }
-import ./wedding/quote { quote }
-import ./wedding/timeline { Delay }
+import local/wedding/outlook { outlook }
+import local/wedding/plan { Plan }
+import local/wedding/quote { quote }
+import local/wedding/timeline { Delay }
 
-const garden: [u8] = embed "../examples/garden.json"
+const garden: [u8] = embed "garden.json"
 
 fn main() {
   wedding = Plan.from_json(garden)
