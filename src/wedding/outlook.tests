@@ -1,5 +1,6 @@
-import ./contract { CurfewFee }
-import ./plan { Draft }
+import tasks
+import ./contract { Contract, CurfewFee }
+import ./plan { Draft, DraftEvent }
 import ./samples { dance, dinner, drinks, evening }
 import ./units { Time }
 
@@ -79,4 +80,30 @@ test "each vendor has the delays at which prebooking is cheaper" {
     [],
     [Window { first_delay: 31, last_delay: 60, saving: 150 }],
   ]
+}
+
+// Each vendor drives every ride, and goes off the clock between them, so each ride is a span.
+fn shuttles(vendors: Size, rides: Size) -> Plan {
+  events = List.filled_by(rides, ride => DraftEvent {
+    name: "ride {ride}",
+    minutes: 1,
+    at: Time { minute: 600 + 5 * ride },
+  })
+
+  contracts = List.filled_by(vendors, number => Contract {
+    ..evening().contracts[0],
+    vendor: "shuttle {number}",
+    events: events.map(event => event.name),
+    release_gap_minutes: 1,
+  })
+
+  Plan.of(Draft { events, contracts })
+}
+
+fn outlook_in_2_mb(plan: Plan, event: EventId, up_to: Minutes) -> Outlook {
+  tasks.isolated(limits: tasks.Limits { memory: 2 << 20 }, () => outlook(plan, event, up_to))
+}
+
+test "a day's outlook for 500 spans fits in little memory" {
+  expect outlook_in_2_mb(shuttles(5, 100), 99, 1440).free_slack == 1440
 }
