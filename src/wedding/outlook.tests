@@ -107,3 +107,16 @@ fn outlook_in_2_mb(plan: Plan, event: EventId, up_to: Minutes) -> Outlook {
 test "a day's outlook for 500 spans fits in little memory" {
   expect outlook_in_2_mb(shuttles(5, 100), 99, 1440).free_slack == 1440
 }
+
+type Vendors = Int where 1 <= it <= 5
+type Rides = Int where 1 <= it <= 100
+type WithinADay = Int where 0 <= it <= 1440
+
+test "an outlook's memory doesn't grow with its spans times its delays" (
+  vendors: Vendors,
+  rides: Rides,
+  delayed: Size,
+  up_to: WithinADay,
+) {
+  expect outlook_in_2_mb(shuttles(vendors, rides), delayed % rides, up_to).cutoff is none
+}
