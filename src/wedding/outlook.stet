@@ -163,16 +163,28 @@ pub fn outlook(plan: Plan, event: EventId, up_to: Minutes) -> Outlook fails Impo
     plan.bookings.size,
     at => windows(bills.map(bill => bill.prebooking_savings[at])),
   )
-  Outlook { up_to, free_slack: free_slack(bills), jumps: jumps(plan, bills), cutoff, prebooking }
+  Outlook { up_to, free_slack: free_slack(bills), jumps: jumps(bills), cutoff, prebooking }
 }
 
-// Returns the bill for each delay from 0. It stops at the first that's impossible, since a longer
+// What an outlook keeps of each bill. Keeping every span for every delay could take gigabytes.
+type BillSummary {
+  total: Money,
+  prebooking_savings: List<Money?>,
+  changes: List<Change>,  // Why the total differs from that of one minute less, if it does.
+}
+
+// Sums up the bill for each delay from 0. It stops at the first that's impossible, since a longer
 // delay never brings an event forward.
-fn bills_by_delay(plan: Plan, event: EventId, up_to: Minutes) -> (List<Bill>, Cutoff?) {
+fn bills_by_delay(plan: Plan, event: EventId, up_to: Minutes) -> (List<BillSummary>, Cutoff?) {
   proved require event < plan.events.size
 
   claim result.0.size <= up_to + 1
-  claim every delay, bill in result.0 { bill_after(plan, event, delay) == bill }
+  claim every delay, summary in result.0 {
+    bill_after(plan, event, delay) is some(bill)
+      and summary.total == bill.total
+      and summary.prebooking_savings == bill.prebooking_savings
+  }
+
   claim match result.1 {
     some(cutoff) => cutoff.delay == result.0.size
       and cutoff.delay <= up_to
@@ -184,10 +196,22 @@ fn bills_by_delay(plan: Plan, event: EventId, up_to: Minutes) -> (List<Bill>, Cu
     none => result.0.size == up_to + 1
   }
 
-  var bills = List<Bill>()
+  var bills = List<BillSummary>(), previous: Bill? = none
   for delay in 0..up_to + 1 {
     match take outcome_after(plan, event, delay) {
-      :possible(bill) => bills.push(bill)
+      :possible(bill) => {
+        bills.push(BillSummary {
+          total: bill.total,
+          prebooking_savings: bill.prebooking_savings,
+          changes: if previous is some(before) and before.total != bill.total {
+            changes(plan, before, bill)
+          } else {
+            []
+          },
+        })
+
+        previous = bill
+      }
       :impossible(breaches) => {
         prove every longer: Minutes {
           if longer >= delay { bill_after(plan, event, longer) is none }
@@ -203,12 +227,12 @@ fn bills_by_delay(plan: Plan, event: EventId, up_to: Minutes) -> (List<Bill>, Cu
   (bills, none)
 }
 
-fn free_slack(bills: [Bill]) -> Int {
+fn free_slack(bills: [BillSummary]) -> Int {
   first_rise = bills.find_where(bill => bill.total > bills[0].total) else bills.size
   first_rise - 1
 }
 
-fn jumps(plan: Plan, bills: [Bill]) -> List<Jump> {
+fn jumps(bills: [BillSummary]) -> List<Jump> {
   claim every jump in result {
     0 < jump.delay < bills.size
       and jump.total == bills[jump.delay].total
@@ -226,7 +250,7 @@ fn jumps(plan: Plan, bills: [Bill]) -> List<Jump> {
     before = bills[delay - 1]
     after = bills[delay]
     if after.total != before.total {
-      found.push(Jump { delay, total: after.total, changes: changes(plan, before, after) })
+      found.push(Jump { delay, total: after.total, changes: after.changes })
     }
   }
 
