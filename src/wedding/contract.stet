@@ -54,6 +54,7 @@ pub type CurfewFees = List<CurfewFee> where it.size <= 1000
 
 // A break that would fall due just as the span ends isn't owed.
 pub fn MealBreak.owed_in(self, span_minutes: Int) -> Int {
+  claim never panics
   claim if span_minutes > 0 {
     result * @every_minutes < span_minutes <= (result + 1) * @every_minutes
   } else {
