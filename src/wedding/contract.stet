@@ -61,5 +61,5 @@ pub fn MealBreak.owed_in(self, span_minutes: Int) -> Int {
     result == 0
   }
 
-  max(0, span_minutes - 1) / @every_minutes
+  if span_minutes > 0 { (span_minutes - 1) / @every_minutes } else { 0 }
 }
