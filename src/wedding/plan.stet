@@ -2,11 +2,13 @@
 
 pub module
 
+part proofs/plan
+
 import graph
 import json { Json }
 import ./contract { Contract }
-import ./timeline { Event, EventId, Link, is_in_link_order, schedule }
-import ./units { Minutes, Money, Time, minutes_per_week }
+import ./timeline { Event, EventId, Link, is_in_link_order, is_schedule, schedule }
+import ./units { Minutes, Money, Span, Time, minutes_per_week }
 
 // Events may be listed in any order, and are referred to by their exact names.
 pub data Draft {
@@ -130,11 +132,33 @@ pub spec fn Draft.is_well_formed(self) -> Bool {
     and @contracts.size <= 1000
 }
 
+// Whether `ends` gives each event, by name, an end that its time, its length and its links allow.
+pub spec fn Draft.could_end_at(self, ends: Map<Text, Int>) -> Bool {
+  every event in @events {
+    ends.get(event.name) is some(end)
+      and end - event.minutes >= (event.at?.minute else 0)
+      and every link in event.after {
+        ends.get(link.event) is some(before) and end - event.minutes >= before + link.gap_minutes
+      }
+  }
+}
+
 pub fn Plan.of(draft: Draft) -> Plan fails Problem {
   claim if draft.is_well_formed() {
     succeeds or fails :cycle(_) or fails :too_late(_)
   } else {
     fails
+  }
+
+  // A plan ends within a week, and an event is only called too late if no timing could fit it in.
+  claim if succeeds {
+    every event in result.events { event.earliest.minute + event.minutes <= 7 * 24 * 60 }
+  }
+
+  claim if fails :too_late(name) {
+    every ends: Map<Text, Int> {
+      if draft.could_end_at(ends) { ends.get(name) is some(end) and end > 7 * 24 * 60 }
+    }
   }
 
   claim if succeeds {
@@ -280,7 +304,25 @@ fn pinned_to_planned_starts(take events: List<Event>) -> List<Event> {
     }
   }
 
+  claim if succeeds {
+    every event in result { event.earliest.minute + event.minutes <= minutes_per_week }
+  }
+
+  claim if fails :too_late(name) {
+    every ends: Map<Text, Int> {
+      if could_end_at(old events, ends) { ends.get(name) is some(end) and end > minutes_per_week }
+    }
+  }
+
   times = schedule(events, [])
+  prove every ends: Map<Text, Int> {
+    if could_end_at(events, ends) {
+      every id, event in events { ends.get(event.name) is some(end) and end >= times[id].end }
+    }
+  } by {
+    none_could_end_sooner(events, ends, times, events.size)
+  }
+
   for id, time in times {
     invariant events.size == times.size
     invariant every at, event in old events {

@@ -51,6 +51,10 @@ test "a plan that's too large to price is refused" {
   expect load([dinner, dance], List.filled(1001, band)) fails Problem.too_many_contracts
 }
 
+test "an event that a link pushes past the week is named" {
+  expect load([dinner.replace("18:00", "22:00+6"), dance], []) fails Problem.too_late("dance")
+}
+
 test "a bad term is refused" {
   late = `100, "late_night": [{"from": "23:00", "block_price": `
   (good, bad) = each(
