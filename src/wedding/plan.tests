@@ -92,6 +92,14 @@ fn is_stuck(events: [DraftEvent]) -> Bool {
   started.size < events.size
 }
 
+// Whether each named event waits for the next, and the last for the first.
+fn is_cycle(names: [Text], events: [DraftEvent]) -> Bool {
+  names.size > 0 and every at, name in names {
+    next = names[(at + 1) % names.size]
+    events.any(event => event.name == name and event.after.any(link => link.event == next))
+  }
+}
+
 test "of all the ways to link four events, just those with a cycle are refused" {
   for links in 0..1 << 16 {
     events = List.filled_by(4, id => DraftEvent {
@@ -104,7 +112,7 @@ test "of all the ways to link four events, just those with a cycle are refused" 
     })
 
     if is_stuck(events) {
-      expect Plan.of(Draft { events }) fails Problem.cycle(_)
+      expect Plan.of(Draft { events }) fails Problem.cycle(names) and is_cycle(names, events)
     } else {
       expect Plan.of(Draft { events }).events.size == 4
     }
