@@ -8,7 +8,7 @@ import ./outlook { Change, Cutoff, Impossible, Jump, bill_after, outlook }
 import ./plan { Draft, DraftEvent, DraftLink, Plan }
 import ./quote { Breach, quote }
 import ./timeline { Delay }
-import ./units { Money, Span, Time }
+import ./units { Minutes, Money, Span, Time }
 
 // Pushes events later until nothing moves, and returns each one's start and end. `held` has names,
 // each with a time before which that event can't start.
@@ -286,6 +286,27 @@ test "any terms that a contract can hold are priced as in the model" (seed: u64,
   var draft = random_draft(seed)
   draft.contracts = [Contract { ..terms, events: draft.contracts[0].events }]
   expect_models_quote(draft, random_delays(seed, draft))
+}
+
+test "any length, start and gap is priced as in the model, unless it ends after the week" (
+  seed: u64,
+  drawn: DraftEvent,
+  gap_minutes: Minutes,
+  hard_curfew: Time?,
+) {
+  var draft = Draft { ..random_draft(seed), hard_curfew }
+  edit event = draft.events[0]
+  event.minutes = drawn.minutes
+  event.at = drawn.at else event.at
+  for edit link in event.after { link.gap_minutes = gap_minutes }
+
+  week = 7 * 24 * 60
+  planned = settle(draft, [])
+  if planned.any((_, time) => time.1 > week) {
+    expect Plan.of(draft) fails :too_late(name) and planned[name].1 > week
+  } else {
+    expect_models_quote(draft, random_delays(seed, draft))
+  }
 }
 
 // The library's plan of a random wedding, and the model's day for each delay to one event.
