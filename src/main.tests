@@ -213,3 +213,55 @@ test "slack prints the model's free slack for every event" (seed: u64) with scen
     }
   })
 }
+
+// The rides are out of order, and the shuttle goes off the clock between them.
+const two_rides = `{"events": [{"name": "home", "at": "22:00", "minutes": 45},`
+  + `{"name": "a=b", "at": "15:00", "minutes": 40}],`
+  + `"contracts": [{"vendor": "shuttle", "events": ["home", "a=b"], "base_price": 600,`
+  + `"included_minutes": 30, "release_gap_minutes": 120, "prebook_hour_price": 100,`
+  + `"overtime": {"block_minutes": 30, "block_price": 60,`
+  + `"late_night": [{"from": "22:40", "block_price": 90}]},`
+  + `"curfew_fees": [{"after": "22:54", "price": 20}],`
+  + `"meal_break": {"every_minutes": 40, "price": 15}}]}`
+
+test "bill shows events in order of time, and every span and kind of charge" with scenarios {
+  expected = """
+    Event  Time
+    a=b    15:05 to 15:45  5 min late
+    home   22:10 to 22:55  10 min late
+
+    Vendor   On the clock    Overtime
+    shuttle  15:05 to 15:45  10 min, billed as 1 x 30
+    shuttle  22:10 to 22:55  45 min, billed as 2 x 30
+
+    Vendor     Base  Overtime  Late night  Meal breaks  Curfew fees   Total
+    shuttle  600.00    180.00       30.00        15.00        20.00  845.00
+
+    Total: 845.00
+
+    """
+  with_evening(() => {
+    expect run_command("bill - --delay a=b=5 --delay home=10", input: two_rides)
+      == CommandResult { stdout: expected }
+  })
+}
+
+test "slack shows events in order of time, and every cause and saving" with scenarios {
+  expected = """
+    Total: 795.00
+
+    a=b at 15:00: at least 120 min of free slack
+      Prebooking another hour of shuttle saves 80.00 at +0 to +120 min
+
+    home at 22:00: 9 min of free slack
+      +10 min  845.00  shuttle late night +30.00, shuttle curfew fees +20.00
+      +40 min  875.00  shuttle late night +30.00
+      Prebooking another hour of shuttle saves 80.00 at +0 to +9 min
+      Prebooking another hour of shuttle saves 110.00 at +10 to +39 min
+      Prebooking another hour of shuttle saves 140.00 at +40 to +120 min
+
+    """
+  with_evening(() => {
+    expect run_command("slack -", input: two_rides) == CommandResult { stdout: expected }
+  })
+}
