@@ -24,7 +24,7 @@ dinner at 18:00: 10 min of free slack
   Prebooking another hour of band saves 250.00 at +41 to +65 min
 ```
 
-Without `--event`, `slack` covers every event. It tries each delay up to 120 minutes, or up to `--up-to MINUTES`.
+Without `--event`, `slack` covers every event. It tries each delay up to 120 minutes, or up to `--up-to MINUTES`. Free slack is for one delay at a time, so try several together with `bill`.
 
 `bill` shows the timeline, and each vendor's spans and charges. `--delay` is optional, and can be repeated.
 
@@ -32,7 +32,7 @@ Without `--event`, `slack` covers every event. It tries each delay up to 120 min
 $ tmp/wedding bill examples/garden.json --delay dinner=30
 ```
 
-A plan named `-` is read from standard input. The exit code is 1 if the day is impossible, 2 for bad input, 3 if output was lost, and otherwise 0, even over budget.
+A plan named `-` is read from standard input. The exit code is 1 if the day is impossible, 2 for bad input, 3 if output was lost, and otherwise 0, even over budget. A closed pipe ends it quietly, with 141.
 
 ## A plan
 
@@ -53,7 +53,7 @@ A plan is a JSON file such as [examples/garden.json](examples/garden.json). Time
 | A contract | |
 |-|-|
 | **`vendor`**, **`events`** | Who it's with, and the names of the events that they work. |
-| **`base_price`**, **`included_minutes`** | The package. Its time moves with those events. For a fixed call time, add an event of 0 minutes to them. |
+| **`base_price`**, **`included_minutes`** | The package. Its time moves with those events. For a fixed call time, add an event of 0 minutes to them. Setup and release gaps apply to that event too. |
 | `setup_minutes`, `teardown_minutes` | Time on the clock before and after each event. |
 | `release_gap_minutes` | An idle gap at least this long is off the clock, and ends a continuous span. |
 | **`overtime`** | Its **`block_minutes`** and **`block_price`**. `late_night` lists rates, each with a **`from`** time and a full **`block_price`**. |
@@ -92,7 +92,7 @@ fn main() {
 
 These are proved of the library, from a `Draft` to a `Quote` or an `Outlook`:
 
-- **The plan** keeps the events, lengths, links, contracts, curfews and budget that the planner wrote, and ties each contract to just the events that it names. A draft is refused for a repeated or unknown name, an event with no start, a contract with no events or more than 1,000 contracts. Any other refusal reports a cycle or an end after the week. That those two are reported rightly is only tested.
+- **The plan** keeps the events, lengths, links, contracts, curfews and budget that the planner wrote, and ties each contract to just the events that it names. A draft is refused for a repeated or unknown name, an event with no start, a contract with no events or more than 1,000 contracts. Any other draft is refused only for a cycle, or for an event that no timing could end within the week. A plan that's accepted ends within it. That a reported cycle is real, and which fault an ill-formed draft is told of, are only tested.
 - **Each event** keeps its length, and starts as soon as its time, its delays and its links allow. With no delay, nothing moves.
 - **A timeline is impossible** exactly when it passes a hard curfew, whatever the budget. It then lists every event and vendor that's late, with the right times, and no other.
 - **A vendor's spans** cover their events, setup and packing up, and reach no further. They're split at every release gap, and nowhere else.
@@ -108,12 +108,14 @@ The proofs cover calls that return, so they don't rule out a panic. They take th
 
 These are only tested:
 
-- A separate minute-by-minute model checks each cause of a jump, that no breach is listed twice, and the breaches with which `outlook` refuses an impossible day. It also checks the proved answers, in case a claim misstates a rule. It uses random weddings, with up to four delays at once of up to a week each, and outlooks of up to four hours.
-- Cycles are tried for every way to link four events, and the end of the week on examples.
+- A separate minute-by-minute model checks each cause of a jump, that no breach is listed twice, and the breaches with which `outlook` refuses an impossible day. It also checks the proved answers, in case a claim misstates a rule. It uses random weddings, with up to four delays at once of up to a week each, and outlooks of up to four hours. Quotes are also tried with any terms, lengths, starts and gaps that a draft can hold.
+- Cycles, and the events that they name, are tried for every way to link four events.
+- An outlook's memory is limited in tests with up to 500 spans and a day of delays.
+- A script adds the library to a new project, and runs the program above there.
 - The command's total, free slack and exit code are compared with the model on random weddings. The rest of reading JSON, times and options, marking a total as over budget, and printing is tested on examples.
 
 These are checked at run time:
 
 - Lengths, prices and late-night rates are checked against their limits as a value is read or made. JSON that breaks one is refused, and a caller's code that does panics. So does passing an event id that the plan doesn't have.
 - Each plan is checked to have put every event after those that it follows.
-- Arithmetic is checked for overflow, and a script bills the dearest plan that the limits allow.
+- Arithmetic is checked for overflow, and a script bills the dearest plan that the limits allow. Those limits don't cover times that a caller passes straight to `schedule`, `invoice`, `saving` or `Span.minutes`, which can overflow and panic if the times are many decades from the wedding.
