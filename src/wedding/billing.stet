@@ -6,7 +6,7 @@ part proofs/billing
 
 import ./contract { Contract, LateRate, Overtime }
 import ./spans { are_separate, continuous_spans, is_released }
-import ./units { Minutes, Money, Span }
+import ./units { Minutes, Money, Span, Time }
 
 // One continuous span of a vendor's work. Its overtime is at its end.
 pub data Shift { span: Span, overtime_minutes: Int, overtime_blocks: Int }
@@ -106,6 +106,13 @@ pub spec fn surcharge_from(first_block: Int, overtime: Overtime, shift: Shift) -
   )
 }
 
+// Whether the vendor is on the clock at some point from `time` until its night ends.
+pub spec fn Invoice.works_night_from(self, time: Time) -> Bool {
+  any shift in @shifts {
+    max(shift.span.start, time.minute) <= min(shift.span.end, time.night_end() - 1)
+  }
+}
+
 // Prices a contract whose events happen at `event_times`, as if it included `extra_minutes` more.
 pub fn invoice(contract: Contract, event_times: [Span], extra_minutes: Minutes = 0) -> Invoice {
   spec allowance = contract.included_minutes + extra_minutes
@@ -127,10 +134,15 @@ pub fn invoice(contract: Contract, event_times: [Span], extra_minutes: Minutes =
 
   claim result.curfew_fees
     == contract.curfew_fees
-      .filter(
-        fee => event_times.any(time => time.end + contract.teardown_minutes > fee.after.minute)
-      )
+      .filter(fee => result.shifts.any(shift => fee.is_owed_for(shift.span)))
       .sum(fee => fee.price)
+
+  // A vendor who's off the clock on the nights of their fees, or of their rates, pays none of them.
+  claim result.curfew_fees == 0
+    or any fee in contract.curfew_fees { result.works_night_from(fee.after) }
+
+  claim result.late_night == 0
+    or any rate in contract.overtime.late_night { result.works_night_from(rate.from) }
 
   duties = event_times.map(time => Span {
     start: time.start - contract.setup_minutes,

@@ -2,7 +2,7 @@
 
 pub module
 
-import ./units { Minutes, Money, PositiveMinutes, Price, Time }
+import ./units { Minutes, Money, PositiveMinutes, Price, Span, Time }
 
 pub data Contract {
   vendor: Text,
@@ -34,20 +34,27 @@ pub data Overtime {
     late_night.all(rate => late_night.count(other => other.from == rate.from) == 1),
     "two late-night rates begin at the same time"
 
-// The price of a block of overtime that begins at `from` or later.
+// The price of a block of overtime that begins at `from` or later, and before that night ends.
 pub data LateRate { from: Time, block_price: Price }
 
 // The price of a block that begins at this minute.
 pub spec fn Overtime.price_at(self, minute: Int) -> Money {
-  in_force = @late_night.filter(rate => rate.from.minute <= minute).max_by(rate => rate.from.minute)
+  in_force = @late_night
+    .filter(rate => rate.from.minute <= minute < rate.from.night_end())
+    .max_by(rate => rate.from.minute)
   in_force?.block_price else @block_price
 }
 
 // A paid break, owed each time that a continuous span runs past another `every_minutes`.
 pub data MealBreak { every_minutes: PositiveMinutes, price: Price }
 
-// A fee that's charged once if the vendor leaves after this time.
+// A fee that's charged once if the vendor is on the clock after this time, before its night ends.
 pub data CurfewFee { after: Time, price: Price }
+
+// Whether a continuous span of work brings this fee.
+pub spec fn CurfewFee.is_owed_for(self, span: Span) -> Bool {
+  span.end > @after.minute and span.start < @after.night_end()
+}
 
 // With the limits in units.stet, this keeps a bill within what Money can hold.
 pub type CurfewFees = List<CurfewFee> where it.size <= 1000

@@ -2,7 +2,7 @@
 // minute at a time, and shares only types with the library.
 
 import random
-import ./billing { Charge, Invoice, Shift }
+import ./billing { Charge, Invoice, Shift, invoice }
 import ./contract { Contract, CurfewFee, LateRate, MealBreak, Overtime }
 import ./outlook { Change, Cutoff, Impossible, Jump, bill_after, outlook }
 import ./plan { Draft, DraftEvent, DraftLink, Plan }
@@ -44,6 +44,23 @@ fn duties_of(contract: Contract, times: Map<Text, (Int, Int)>) -> List<(Int, Int
 
 fn leaves_at(duties: [(Int, Int)]) -> Int {
   duties.map(duty => duty.1).max() else panic("a contract has an event")
+}
+
+// Whether `time` has come by this minute, and there's been no 06:00 since.
+fn is_in_night(time: Time, minute: Int) -> Bool {
+  latest_dawn = minute - (minute - 6 * 60).floor_mod(24 * 60)
+  latest_dawn <= time.minute <= minute
+}
+
+fn owes(fee: CurfewFee, shifts: [Shift], duties: [(Int, Int)]) -> Bool {
+  for shift in shifts {
+    for minute in shift.span.start..shift.span.end {
+      if is_in_night(fee.after, minute) { return true }
+    }
+  }
+
+  // A duty of no minutes counts too.
+  duties.any(((start, _)) => start > fee.after.minute and is_in_night(fee.after, start))
 }
 
 // A span of no minutes has no shift here.
@@ -92,7 +109,7 @@ fn cost(contract: Contract, duties: [(Int, Int)]) -> Invoice {
   }
 
   for fee in contract.curfew_fees {
-    if leaves > fee.after.minute { owed.curfew_fees += fee.price }
+    if owes(fee, owed.shifts, duties) { owed.curfew_fees += fee.price }
   }
 
   owed
@@ -101,7 +118,7 @@ fn cost(contract: Contract, duties: [(Int, Int)]) -> Invoice {
 fn block_price(overtime: Overtime, minute: Int) -> Money {
   var price: Money = overtime.block_price
   for rate in overtime.late_night.sorted_by(each => each.from.minute) {
-    if minute >= rate.from.minute { price = rate.block_price }
+    if is_in_night(rate.from, minute) { price = rate.block_price }
   }
 
   price
@@ -225,8 +242,7 @@ fn random_contract(edit rng: random.Rng, number: Int, event_count: Int) -> Contr
   }
 }
 
-pub fn random_draft(seed: u64) -> Draft {
-  var rng = random.new(seed)
+fn random_evening(edit rng: random.Rng) -> Draft {
   var events = List.filled_by(1 + rng.below(6), number => random_event(edit rng, number))
   rng.shuffle(edit events)
   Draft {
@@ -238,6 +254,32 @@ pub fn random_draft(seed: u64) -> Draft {
     hard_curfew: if coin(edit rng) { time(edit rng, 1400) } else { none },
     budget: if coin(edit rng) { price(edit rng) * 1000 } else { none },
   }
+}
+
+// Leaves a time in the evening, or moves it to around the next 06:00 or to the second evening.
+fn postponed(edit rng: random.Rng, evening: Time) -> Time {
+  Time { minute: evening.minute + 60 * [0, 7, 8, 24][rng.below(4)] }
+}
+
+fn random_weekend(edit rng: random.Rng) -> Draft {
+  var draft = random_evening(edit rng)
+  if edit draft.hard_curfew is some(curfew) { curfew.minute += 24 * 60 }
+  for edit event in draft.events {
+    if event.at is some(at) { event.at = postponed(edit rng, at) }
+  }
+
+  for edit contract in draft.contracts {
+    for edit rate in contract.overtime.late_night { rate.from = postponed(edit rng, rate.from) }
+    for edit fee in contract.curfew_fees { fee.after = postponed(edit rng, fee.after) }
+    if edit contract.hard_curfew is some(curfew) { curfew.minute += 24 * 60 }
+  }
+
+  draft
+}
+
+pub fn random_draft(seed: u64) -> Draft {
+  var rng = random.new(seed)
+  if coin(edit rng) { random_evening(edit rng) } else { random_weekend(edit rng) }
 }
 
 // An event may be delayed twice, and one delay in ten may be as long as a week.
@@ -306,6 +348,29 @@ test "any length, start and gap is priced as in the model, unless it ends after 
     expect Plan.of(draft) fails :too_late(name) and planned[name].1 > week
   } else {
     expect_models_quote(draft, random_delays(seed, draft))
+  }
+}
+
+test "the terms for a night that a vendor doesn't work make no difference to their bill" (
+  seed: u64,
+) {
+  var rng = random.new(seed)
+  contract = random_weekend(edit rng).contracts[0]
+  times = List.filled_by(1 + rng.below(3), _ => {
+    start = postponed(edit rng, time(edit rng, 1200)).minute
+    Span { start, end: start + length(edit rng, 120) }
+  })
+
+  billed = invoice(contract, times)
+  var trimmed = copy contract
+  trimmed.curfew_fees.retain(fee => works_night(billed, fee.after))
+  trimmed.overtime.late_night.retain(rate => works_night(billed, rate.from))
+  expect invoice(trimmed, times) == billed
+}
+
+fn works_night(billed: Invoice, from: Time) -> Bool {
+  any shift in billed.shifts {
+    any minute in shift.span.start..=shift.span.end { is_in_night(from, minute) }
   }
 }
 

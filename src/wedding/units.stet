@@ -17,9 +17,16 @@ pub type Money = Decimal(2)
 // written as "18:30", or as "00:30+1" on the day after.
 pub data Time { minute: Int }
 
-// A bare "01:00" could mean either end of the wedding day, and a wrong guess would move a curfew or
-// a late-night rate by 24 hours. So a time before this one has to name its day.
+// Each night ends at this time.
 const dawn = 6 * minutes_per_hour
+
+// The minute at which the night that this time belongs to ends.
+pub spec fn Time.night_end(self) -> Int {
+  // It's the first 06:00 after this time.
+  claim result.floor_mod(24 * 60) == 6 * 60 and @minute < result <= @minute + 24 * 60
+
+  dawn + ((@minute - dawn).floor_div(minutes_per_day) + 1) * minutes_per_day
+}
 
 pub Time is Shown {
   fn text(self) -> Text {
@@ -31,6 +38,8 @@ pub Time is Shown {
   }
 }
 
+// A bare "01:00" could mean either end of the wedding day, and a wrong guess would move a curfew or
+// a late-night rate by 24 hours. So a time before dawn has to name its day.
 pub Time is FromText {
   misfit =
     "must be a time such as 18:30, or before 06:00 one with its day, such as 00:30+1 or 05:00+0"
