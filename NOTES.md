@@ -10,7 +10,6 @@ SPEC.md is silent on these. Each has the answer that the program gives today, an
 - **Does a meal break stop the clock or move events?** No. It's a charge that a long span brings. It could be unpaid time that the timeline has to fit in.
 - **Whose is a hard curfew?** The day may have one, by which every event ends, and a contract may have one, by which that vendor has packed up. Packing up may run past the day's. So with a day's curfew of 23:00, a vendor who packs up until 23:30 is priced. That day could be impossible instead.
 - **Is free slack shared?** No. It's for delaying one event, along with all that it pushes. Two separate delays, each within its own slack, may cost money together. A smaller slack that's safe for all events at once could be reported too.
-- **Do late-night rates and curfews end in the morning?** No. Each begins once, and lasts for the rest of the plan. So overtime at the next day's brunch has the late-night price, and its vendor owes the 23:00 curfew fee even if they went home at 20:00. They could apply to each night separately.
 - **Can an event be moved earlier?** Only by editing the plan. Delays could be negative too.
 - **Is `6:00` or `11:50` in the morning?** Yes, always. If the planner meant the evening, a linked dinner starts early or a curfew fee is charged, with no warning. Every time before noon could have to name its day, as those before 06:00 do.
 
@@ -21,11 +20,15 @@ SPEC.md is silent on these. Each has the answer that the program gives today, an
 4. No event starts before the ones that it follows are over, and none is pushed further than it has to be.
 5. Every delay at which the total changes is listed, and no other.
 6. Prebooking another hour is advised exactly when it would be cheaper.
+7. A vendor never pays a night's fee or late-night price unless they're on the clock during that night.
+8. Free slack, the jumps and the prebooking advice agree with the bill, also where a delay carries work past 06:00.
 
 ## Other rules
 - A delay is in whole minutes, from the event's planned start. It pushes the events that follow, once the idle time before them is used up, and never moves one earlier.
 - Delays that meet don't add up. An event that's pushed 20 minutes and also delayed 30 starts 30 minutes late.
 - Ending exactly at a curfew, at the end of the included time or as a meal break falls due costs nothing.
+- A span of no minutes is on the clock, so it brings a curfew fee if it's after the fee's time and before 06:00.
+- A rate or a fee at exactly 06:00 lasts until 06:00 on the next day.
 - A fall in the total is a jump too. Free slack ends at the first delay that costs more than the plan, even if a longer one doesn't.
 - Prebooking is weighed for one vendor and one hour at a time, and isn't advised on a tie.
 - If `--event` or `--up-to` is given twice, the last one counts.

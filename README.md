@@ -59,8 +59,18 @@ A plan is a JSON file such as [examples/garden.json](examples/garden.json). Time
 | **`overtime`** | Its **`block_minutes`** and **`block_price`**. `late_night` lists rates, each with a **`from`** time and a full **`block_price`**. |
 | `prebook_hour_price` | What one more included hour costs in advance. |
 | `meal_break` | A **`price`** for each time that a span runs past another **`every_minutes`**. |
-| `curfew_fees` | Each has a **`price`**, charged once if the vendor leaves **`after`** its time. |
+| `curfew_fees` | Each has a **`price`**, charged once if the vendor is on the clock **`after`** its time, that night. |
 | `hard_curfew` | The vendor has to have packed up by this time. |
+
+### Nights
+
+A late-night rate or a curfew fee belongs to one night, which ends at the first 06:00 after its time. It doesn't repeat, so a second night needs its own, such as `23:00+1`.
+
+- A rate is in force for a block that begins at or after its `from`, and before its night ends. If several are, the latest `from` wins. If none is, the block has the usual price.
+- A fee is charged once if any of the vendor's continuous spans ends after its time, and begins before its night ends.
+- The morning doesn't end a span, or change how blocks are counted.
+
+A hard curfew never lifts, so one of `23:30` for the day makes the next day's brunch impossible. A plan for a weekend should put the night's hard curfew on the contracts that end that night.
 
 ## The library
 
@@ -97,7 +107,8 @@ These are proved of the library, from a `Draft` to a `Quote` or an `Outlook`:
 - **A timeline is impossible** exactly when it passes a hard curfew, whatever the budget. It then lists every event and vendor that's late, with the right times, and no other.
 - **A vendor's spans** cover their events, setup and packing up, and reach no further. They're split at every release gap, and nowhere else.
 - **Overtime** is the time on the clock after the included time has run out. Each span is billed for the fewest of its vendor's blocks that cover its overtime.
-- **The other charges** follow the contract: its base price, the late-night rate in force as each block begins, the meal breaks that each span runs past, and each curfew fee that the vendor leaves after.
+- **The other charges** follow the contract: its base price, the late-night rate in force as each block begins, the meal breaks that each span runs past, and each curfew fee, once, if a span ends after its time and begins before its night ends.
+- **A night** ends at the first 06:00 after its rate's or fee's time. A vendor pays that rate or fee only if they're on the clock between the two.
 - **A bill** has one such invoice for each contract, and its total is the sum of their charges.
 - **Free slack.** No delay within it raises the total or passes a hard curfew. One more minute does, unless the slack reaches the longest delay that was tried.
 - **The cutoff.** Every delay before it is possible, and every one from there on is impossible, even beyond those that were tried. With no cutoff, all that were tried are possible.
@@ -108,7 +119,7 @@ The proofs cover calls that return, so they don't rule out a panic. They take th
 
 These are only tested:
 
-- A separate minute-by-minute model checks each cause of a jump, that no breach is listed twice, and the breaches with which `outlook` refuses an impossible day. It also checks the proved answers, in case a claim misstates a rule. It uses random weddings, with up to four delays at once of up to a week each, and outlooks of up to four hours. Quotes are also tried with any terms, lengths, starts and gaps that a draft can hold.
+- A separate minute-by-minute model checks each cause of a jump, that no breach is listed twice, and the breaches with which `outlook` refuses an impossible day. It also checks the proved answers, in case a claim misstates a rule. It uses random weddings, some of which run past 06:00 or into a second night, with up to four delays at once of up to a week each, and outlooks of up to four hours. Quotes are also tried with any terms, lengths, starts and gaps that a draft can hold.
 - Cycles, and the events that they name, are tried for every way to link four events.
 - An outlook's memory is limited in tests with up to 500 spans and a day of delays.
 - A script adds the library to a new project, and runs the program above there.

@@ -4,9 +4,9 @@ pub module
 
 part proofs/billing
 
-import ./contract { Contract, LateRate, Overtime }
+import ./contract { Contract, CurfewFee, LateRate, Overtime }
 import ./spans { are_separate, continuous_spans, is_released }
-import ./units { Minutes, Money, Span, Time }
+import ./units { Minutes, Money, PositiveMinutes, Span, Time }
 
 // One continuous span of a vendor's work. Its overtime is at its end.
 pub data Shift { span: Span, overtime_minutes: Int, overtime_blocks: Int }
@@ -106,11 +106,18 @@ pub spec fn surcharge_from(first_block: Int, overtime: Overtime, shift: Shift) -
   )
 }
 
+// Each fee counts once, if any of the shifts brings it.
+pub spec fn fees_owed(fees: [CurfewFee], shifts: [Shift]) -> Money {
+  fees.sum(fee => if shifts.any(shift => fee.is_owed_for(shift.span)) { fee.price } else { 0 })
+}
+
 // Whether the vendor is on the clock at some point from `time` until its night ends.
 pub spec fn Invoice.works_night_from(self, time: Time) -> Bool {
-  any shift in @shifts {
-    max(shift.span.start, time.minute) <= min(shift.span.end, time.night_end() - 1)
-  }
+  any shift in @shifts { shift.is_in_night_from(time) }
+}
+
+pub spec fn Shift.is_in_night_from(self, time: Time) -> Bool {
+  max(@span.start, time.minute) <= min(@span.end, time.night_end() - 1)
 }
 
 // Prices a contract whose events happen at `event_times`, as if it included `extra_minutes` more.
@@ -132,17 +139,7 @@ pub fn invoice(contract: Contract, event_times: [Span], extra_minutes: Minutes =
       == meal.price * result.shifts.sum(shift => meal.owed_in(shift.span.minutes()))
   }
 
-  claim result.curfew_fees
-    == contract.curfew_fees
-      .filter(fee => result.shifts.any(shift => fee.is_owed_for(shift.span)))
-      .sum(fee => fee.price)
-
-  // A vendor who's off the clock on the nights of their fees, or of their rates, pays none of them.
-  claim result.curfew_fees == 0
-    or any fee in contract.curfew_fees { result.works_night_from(fee.after) }
-
-  claim result.late_night == 0
-    or any rate in contract.overtime.late_night { result.works_night_from(rate.from) }
+  claim result.curfew_fees == fees_owed(contract.curfew_fees, result.shifts)
 
   duties = event_times.map(time => Span {
     start: time.start - contract.setup_minutes,
@@ -151,6 +148,7 @@ pub fn invoice(contract: Contract, event_times: [Span], extra_minutes: Minutes =
 
   worked = continuous_spans(duties, contract.release_gap_minutes)
   shifts = count_overtime(worked, contract.included_minutes + extra_minutes, contract.overtime)
+  proof separate_shifts_are_in_order(shifts, contract.release_gap_minutes)
   Invoice {
     shifts,
     base: contract.base_price,
@@ -158,6 +156,26 @@ pub fn invoice(contract: Contract, event_times: [Span], extra_minutes: Minutes =
     late_night: shifts.sum(shift => late_night_surcharge(contract.overtime, shift)),
     meal_breaks: meal_break_charge(contract, shifts),
     curfew_fees: curfew_charge(contract, shifts),
+  }
+}
+
+// A vendor who's off the clock on the nights of their fees, or of their rates, pays none of them.
+pub proof fn nights_off_cost_nothing(contract: Contract, event_times: [Span], extra: Minutes) {
+  claim if invoice(contract, event_times, extra) returns billed and billed.curfew_fees != 0 {
+    any fee in contract.curfew_fees { billed.works_night_from(fee.after) }
+  }
+
+  claim if invoice(contract, event_times, extra) returns billed and billed.late_night != 0 {
+    any rate in contract.overtime.late_night { billed.works_night_from(rate.from) }
+  }
+
+  if invoice(contract, event_times, extra) returns billed {
+    prove every shift in billed.shifts {
+      surcharge_from(0, contract.overtime, shift) == 0
+        or any rate in contract.overtime.late_night { shift.is_in_night_from(rate.from) }
+    } by {
+      surcharge_needs_a_night(contract.overtime, shift)
+    }
   }
 }
 
@@ -192,7 +210,7 @@ fn late_night_surcharge(overtime: Overtime, shift: Shift) -> Money {
 
   claim result == surcharge_from(0, overtime, shift)
 
-  overtime_start = shift.span.end - shift.overtime_minutes
+  spec overtime_start = shift.span.end - shift.overtime_minutes
   var surcharge: Money = 0, blocks_left = shift.overtime_blocks
 
   // Working back from the end, each rate takes the blocks that didn't begin before it.
@@ -205,20 +223,30 @@ fn late_night_surcharge(overtime: Overtime, shift: Shift) -> Money {
       overtime_start + (blocks_left - 1) * length < later.from.minute
     }
 
-    applies_from = rate.from.minute.clamp(overtime_start, shift.span.end)
-    earlier_blocks = (applies_from - overtime_start).ceil_div(overtime.block_minutes)
-    prove earlier_blocks == 0 or overtime_start + (earlier_blocks - 1) * length < rate.from.minute
+    earlier_blocks = blocks_before(rate.from.minute, shift, overtime.block_minutes)
     if earlier_blocks >= blocks_left { continue }
-    prove rate.from.minute <= overtime_start + earlier_blocks * length
-    prove every block in earlier_blocks..blocks_left {
+
+    // Those that begin after its night add nothing, since no earlier rate's night ends later.
+    night_end = rate.from.minute + rate.from.minutes_until_dawn()
+    first_after_night = min(blocks_left, blocks_before(night_end, shift, overtime.block_minutes))
+    prove every block in earlier_blocks..first_after_night {
       overtime.price_at(overtime_start + block * length) == rate.block_price
     } by {
-      prove earlier_blocks * length <= block * length <= (blocks_left - 1) * length
-      latest_rate_is_in_force(overtime, rate, overtime_start + block * length)
+      prove earlier_blocks * length <= block * length <= (first_after_night - 1) * length
+      prove block * length <= (blocks_left - 1) * length
+      latest_rate_decides(overtime, rate, overtime_start + block * length)
     }
 
-    proof blocks_at_one_price(earlier_blocks, blocks_left, rate.block_price, overtime, shift)
-    surcharge += (rate.block_price - overtime.block_price) * (blocks_left - earlier_blocks)
+    prove every block in first_after_night..blocks_left {
+      overtime.price_at(overtime_start + block * length) == overtime.block_price
+    } by {
+      prove first_after_night * length <= block * length <= (blocks_left - 1) * length
+      latest_rate_decides(overtime, rate, overtime_start + block * length)
+    }
+
+    proof blocks_at_one_price(earlier_blocks, first_after_night, rate.block_price, overtime, shift)
+    proof blocks_at_one_price(first_after_night, blocks_left, overtime.block_price, overtime, shift)
+    surcharge += (rate.block_price - overtime.block_price) * (first_after_night - earlier_blocks)
     blocks_left = earlier_blocks
   }
 
@@ -232,12 +260,39 @@ fn late_night_surcharge(overtime: Overtime, shift: Shift) -> Money {
   surcharge
 }
 
+// How many of a shift's blocks begin before this minute.
+fn blocks_before(minute: Int, shift: Shift, block_minutes: PositiveMinutes) -> Int {
+  overtime_start = shift.span.end - shift.overtime_minutes
+  (minute.clamp(overtime_start, shift.span.end) - overtime_start).ceil_div(block_minutes)
+}
+
 fn meal_break_charge(contract: Contract, shifts: [Shift]) -> Money {
   meal_break = contract.meal_break else return 0
   meal_break.price * shifts.sum(shift => meal_break.owed_in(shift.span.minutes()))
 }
 
 fn curfew_charge(contract: Contract, shifts: [Shift]) -> Money {
-  last = shifts.last() else return 0
-  contract.curfew_fees.filter(fee => last.span.end > fee.after.minute).sum(fee => fee.price)
+  proved require are_in_order(shifts)
+
+  claim result == fees_owed(contract.curfew_fees, shifts)
+
+  var charge: Money = 0
+  for at, fee in contract.curfew_fees {
+    invariant charge == fees_owed(contract.curfew_fees[..at], shifts)
+
+    if is_owed(fee, shifts) { charge += fee.price }
+  }
+
+  charge
+}
+
+// The shifts are in order, so only the first that ends after the fee's time has to be looked at.
+fn is_owed(fee: CurfewFee, shifts: [Shift]) -> Bool {
+  proved require are_in_order(shifts)
+
+  claim result == shifts.any(shift => fee.is_owed_for(shift.span))
+
+  first_late = shifts.partition_point(shift => shift.span.end <= fee.after.minute)
+  shifts.get(first_late) is some(shift)
+    and shift.span.start < fee.after.minute + fee.after.minutes_until_dawn()
 }

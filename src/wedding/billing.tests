@@ -78,7 +78,35 @@ test "a late-night rate may begin at any time, however far off" {
     overtime: Overtime { ..band.overtime, late_night },
   }
 
-  expect invoice(contract, [from_hour(0, 30)]).total() == 3000 + 300 + 300
+  // One's night is long over, and the other's hasn't come.
+  expect invoice(contract, [from_hour(0, 30)]).total() == 3000 + 200 + 200
+}
+
+test "a curfew fee may be at any time, however far off" {
+  after = Time { minute: each(Int.min_value(), Int.max_value()) }
+  contract = Contract { ..band, curfew_fees: [CurfewFee { after, price: 400 }] }
+  expect invoice(contract, [from_hour(0, 30)]).curfew_fees == 0
+}
+
+test "all of a night's rates end together" {
+  // The blocks begin at 05:00, 05:30, 06:00 and 06:30.
+  expect invoice(late_band, [from_hour(25, 360)]).total() == 3000 + 500 + 500 + 200 + 200
+}
+
+test "a rate or a fee from 06:00 lasts a day, and one from 05:59 lasts a minute" {
+  (minute, late_blocks, fees) = each((360, 48, 400), (359, 0, 0))
+  contract = Contract {
+    ..band,
+    included_minutes: 0,
+    overtime: Overtime {
+      ..band.overtime,
+      late_night: [LateRate { from: Time { minute }, block_price: 201 }],
+    },
+    curfew_fees: [CurfewFee { after: Time { minute }, price: 400 }],
+  }
+
+  billed = invoice(contract, [from_hour(6, 30 * 60)])
+  expect billed.late_night == Money(late_blocks) and billed.curfew_fees == Money(fees)
 }
 
 test "a meal break is owed each time that a span runs past its interval" {
@@ -108,4 +136,17 @@ test "each curfew fee is charged once the vendor leaves after its time" {
   expect invoice(contract, [from_hour(22, 30)]).curfew_fees == 0
   expect invoice(contract, [from_hour(22, 31)]).total() == 3400
   expect invoice(contract, [from_hour(22, 31), from_hour(24, 5)]).curfew_fees == 1100
+}
+
+test "a fee is charged once for any number of spans in its night, even one of no length" {
+  contract = Contract {
+    ..band,
+    release_gap_minutes: 10,
+    curfew_fees: [CurfewFee { after: Time { minute: 1380 }, price: 400 }],
+  }
+
+  (before, after) = (from_hour(20, 60), from_hour(34, 60))
+  expect invoice(contract, [before, from_hour(24, 5), from_hour(26, 5), after]).curfew_fees == 400
+  expect invoice(contract, [before, from_hour(24, 0), after]).curfew_fees == 400
+  expect invoice(contract, [before, from_hour(each(23, 30), 0), after]).curfew_fees == 0
 }

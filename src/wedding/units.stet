@@ -28,6 +28,14 @@ pub spec fn Time.night_end(self) -> Int {
   dawn + ((@minute - dawn).floor_div(minutes_per_day) + 1) * minutes_per_day
 }
 
+// This is a length, since the end itself may be too late for an Int.
+internal fn Time.minutes_until_dawn(self) -> Int {
+  claim never panics
+  claim @minute + result == @night_end()
+
+  minutes_per_day - (@minute.floor_mod(minutes_per_day) - dawn).floor_mod(minutes_per_day)
+}
+
 pub Time is Shown {
   fn text(self) -> Text {
     day = @minute.floor_div(minutes_per_day)
