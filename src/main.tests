@@ -331,3 +331,49 @@ test "a hard curfew doesn't lift in the morning" with scenarios {
     expect answer.stdout.ends_with("  brunch ends at 12:00+1, past the hard curfew of 23:30\n")
   })
 }
+
+const garden: Str = embed "../examples/garden.json"
+
+test "a time that may mean the evening is refused, and its field is named" with scenarios {
+  (was, now, field) = each(
+    ("18:00", "6:00", "events[4].at"),
+    (`"after": "23:30"`, `"after": "11:30"`, "contracts[0].curfew_fees[0].after"),
+    (`"from": "23:30"`, `"from": "11:30"`, "contracts[2].overtime.late_night[0].from"),
+    ("00:30+1", "12:30", "hard_curfew"),
+    ("00:15+1", "12:59", "contracts[0].hard_curfew"),
+  )
+
+  with_evening(() => {
+    for command in ["bill -", "slack -"] {
+      answer = run_command(command, input: garden.replace(was, now))
+      expect answer.exit_code == 2 and answer.stdout == ""
+      expect answer.stderr.starts_with("wedding: \"{field}\": ")
+      expect answer.stderr.contains("24-hour clock") and answer.stderr.contains("00:30+1")
+    }
+  })
+}
+
+test "a fee may be from the morning if it names its day, or from 13:00 on" with scenarios {
+  plan = garden.replace(`"after": "23:30"`, "\"after\": \"{each("11:30+0", "13:00")}\"")
+  with_evening(() => {
+    expect run_command("bill -", input: plan).stdout.contains("\nTotal: 22,145.00,")
+  })
+}
+
+test "an event may be in the morning if it names its day, or has a two-digit hour" with scenarios {
+  plan = garden.replace("18:00", each("06:00", "6:00+0", "11:30"))
+  with_evening(() => {
+    expect run_command("bill -", input: plan).stdout.contains("\ndinner       17:50 to 19:30\n")
+  })
+}
+
+test "a hard curfew in the morning is printed like any other time" with scenarios {
+  with_evening(() => {
+    printed = run_command(
+      "bill -",
+      input: garden.replace("00:30+1", "11:30+0").replace("00:15+1", "9:00+0"),
+    ).stdout
+    expect printed.contains("dinner ends at 19:40, past the hard curfew of 11:30\n")
+    expect printed.contains("venue finishes at 23:10, past the hard curfew of 09:00\n")
+  })
+}
