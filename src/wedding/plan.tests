@@ -1,3 +1,5 @@
+import ./contract { LateRate }
+import ./samples { evening }
 import ./timeline { Delay }
 
 const dinner = `{"name": "dinner", "at": "18:00", "minutes": 90}`
@@ -130,4 +132,59 @@ test "a curfew or a link can't be lost to a misspelled or repeated field" {
 
   expect Plan.from_json(valid).hard_curfew == Time { minute: 1380 }
   expect Plan.from_json(valid.replace(good, bad)) fails json.Error { .. }
+}
+
+// Each place where a plan has a time.
+type Field = event | days_curfew | vendors_curfew | fee | rate
+
+const plan_with_each_field = `{"hard_curfew": "<days_curfew>",`
+  + `"events": [{"name": "dance", "minutes": 0, "at": "<event>"}],`
+  + `"contracts": [{"vendor": "band", "events": ["dance"], "base_price": 0, "included_minutes": 0,`
+  + `"hard_curfew": "<vendors_curfew>", "curfew_fees": [{"after": "<fee>", "price": 0}],`
+  + `"overtime": {"block_minutes": 1, "block_price": 0,`
+  + `"late_night": [{"from": "<rate>", "block_price": 0}]}}]}`
+
+// Reads a plan that has this text in one field, and returns the minute that it was taken for.
+fn minute_read(field: Field, text: Str) -> Int? {
+  var source = plan_with_each_field.replace("<{field}>", text)
+  for other in Field.all { source = source.replace("<{other}>", "23:00") }
+  plan = Plan.from_json(source) catch _ { return none }
+  contract = plan.bookings[0].contract
+  match field {
+    :event => plan.events[0].earliest.minute
+    :days_curfew => plan.hard_curfew?.minute
+    :vendors_curfew => contract.hard_curfew?.minute
+    :fee => contract.curfew_fees[0].after.minute
+    :rate => contract.overtime.late_night[0].from.minute
+  }
+}
+
+test "in every field, a time is read on the 24-hour clock, or refused if it has to name its day" {
+  field = each(Field.all)
+  first_bare_hour = if field == :event { 6 } else { 13 }
+  for minute in 0..24 * 60 {
+    hour = minute / 60
+    for hour_text in ["{hour}", hour.zero_pad(2)] {
+      clock = "{hour_text}:{(minute % 60).zero_pad(2)}"
+      is_clear = hour_text.size == 2 and hour >= first_bare_hour
+      expect minute_read(field, clock) == if is_clear { some(minute) } else { none }
+      expect minute_read(field, clock + "+0") == minute
+      expect minute_read(field, clock + "+1") == minute + 24 * 60
+    }
+  }
+}
+
+test "a program may put any time of the week in any field, and its JSON reads back" {
+  var draft = evening()
+  draft.events.push(DraftEvent { name: "photo", minutes: 0 })
+  for minute in 0..minutes_per_week {
+    time = Time { minute }
+    draft.hard_curfew = time
+    draft.events[3].at = time
+    draft.contracts[2].hard_curfew = time
+    draft.contracts[2].curfew_fees[0].after = time
+    draft.contracts[2].overtime.late_night = [LateRate { from: time, block_price: 600 }]
+    expect Plan.of(draft).hard_curfew == time
+    expect json.decode_strict<Draft>(json.encode(draft)) == draft
+  }
 }
