@@ -11,7 +11,6 @@ SPEC.md is silent on these. Each has the answer that the program gives today, an
 - **Whose is a hard curfew?** The day may have one, by which every event ends, and a contract may have one, by which that vendor has packed up. Packing up may run past the day's. So with a day's curfew of 23:00, a vendor who packs up until 23:30 is priced. That day could be impossible instead.
 - **Is free slack shared?** No. It's for delaying one event, along with all that it pushes. Two separate delays, each within its own slack, may cost money together. A smaller slack that's safe for all events at once could be reported too.
 - **Can an event be moved earlier?** Only by editing the plan. Delays could be negative too.
-- **Is `6:00` or `11:50` in the morning?** Yes, always. If the planner meant the evening, a linked dinner starts early or a curfew fee is charged, with no warning. Every time before noon could have to name its day, as those before 06:00 do.
 
 ## Rules that must always hold
 1. A delay within an event's reported free slack never raises the bill, and never passes a hard curfew.

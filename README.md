@@ -36,7 +36,7 @@ A plan named `-` is read from standard input. The exit code is 1 if the day is i
 
 ## A plan
 
-A plan is a JSON file such as [examples/garden.json](examples/garden.json). Times look like `18:30`. One before 06:00 has to name its day: `00:30+1` is after the wedding's midnight, and `05:00+0` is that morning. Required fields are in bold.
+A plan is a JSON file such as [examples/garden.json](examples/garden.json). Required fields are in bold.
 
 | The day | |
 |-|-|
@@ -61,6 +61,16 @@ A plan is a JSON file such as [examples/garden.json](examples/garden.json). Time
 | `meal_break` | A **`price`** for each time that a span runs past another **`every_minutes`**. |
 | `curfew_fees` | Each has a **`price`**, charged once if the vendor is on the clock **`after`** its time, that night. |
 | `hard_curfew` | The vendor has to have packed up by this time. |
+
+### Times
+
+Times are on a 24-hour clock, as in `18:30`, and may name their day: `00:30+1` is after the wedding's midnight, and `05:00+0` is that morning. These are refused unless they do:
+
+- Any time before 06:00.
+- Any time with a one-digit hour. So `6:00` is refused, while `06:00` and `6:00+0` are the morning.
+- The time of a hard curfew, a curfew fee or a late-night rate, if it's before 13:00. That includes `12:00` and `12:30`.
+
+That doesn't catch every slip. An event at `10:00` or `11:30` is still in the morning, with no warning, so write `22:00` or `23:30` for the evening. A `Time` that a program builds from a number isn't restricted.
 
 ### Nights
 
@@ -121,6 +131,7 @@ These are only tested:
 
 - A separate minute-by-minute model checks each cause of a jump, that no breach is listed twice, and the breaches with which `outlook` refuses an impossible day. It also checks the proved answers, in case a claim misstates a rule. It uses random weddings, some of which run past 06:00 or into a second night, with up to four delays at once of up to a week each, and outlooks of up to four hours. Quotes are also tried with any terms, lengths, starts and gaps that a draft can hold.
 - Cycles, and the events that they name, are tried for every way to link four events.
+- Which times have to name their day is tried for every minute of the day, in every field that holds a time.
 - An outlook's memory is limited in tests with up to 500 spans and a day of delays.
 - A script adds the library to a new project, and runs the program above there.
 - The command's total, free slack and exit code are compared with the model on random weddings. The rest of reading JSON, times and options, marking a total as over budget, and printing is tested on examples.

@@ -2,7 +2,7 @@
 
 pub module
 
-import ./units { Minutes, Money, PositiveMinutes, Price, Span, Time }
+import ./units { Minutes, Money, NightTime, PositiveMinutes, Price, Span }
 
 pub data Contract {
   vendor: Text,
@@ -21,7 +21,7 @@ pub data Contract {
   meal_break: MealBreak? = none,
   curfew_fees: CurfewFees = [],
   // The vendor has to have packed up by this time, at any price.
-  hard_curfew: Time? = none,
+  hard_curfew: NightTime? = none,
 }
 
 pub data Overtime {
@@ -35,7 +35,7 @@ pub data Overtime {
     "two late-night rates begin at the same time"
 
 // The price of a block of overtime that begins at `from` or later, and before that night ends.
-pub data LateRate { from: Time, block_price: Price }
+pub data LateRate { from: NightTime, block_price: Price }
 
 // The price of a block that begins at this minute.
 pub spec fn Overtime.price_at(self, minute: Int) -> Money {
@@ -49,7 +49,7 @@ pub spec fn Overtime.price_at(self, minute: Int) -> Money {
 pub data MealBreak { every_minutes: PositiveMinutes, price: Price }
 
 // A fee that's charged once if the vendor is on the clock after this time, before its night ends.
-pub data CurfewFee { after: Time, price: Price }
+pub data CurfewFee { after: NightTime, price: Price }
 
 // Whether a continuous span of work brings this fee.
 pub spec fn CurfewFee.is_owed_for(self, span: Span) -> Bool {

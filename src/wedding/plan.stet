@@ -8,13 +8,13 @@ import graph
 import json { Json }
 import ./contract { Contract }
 import ./timeline { Event, EventId, Link, is_in_link_order, is_schedule, schedule }
-import ./units { Minutes, Money, Span, Time, minutes_per_week }
+import ./units { Minutes, Money, NightTime, Span, Time, minutes_per_week }
 
 // Events may be listed in any order, and are referred to by their exact names.
 pub data Draft {
   events: List<DraftEvent>,
   contracts: List<Contract> = [],
-  hard_curfew: Time? = none,  // Every event has to be over by this time.
+  hard_curfew: NightTime? = none,  // Every event has to be over by this time.
   budget: Budget? = none,
 }
 

@@ -47,18 +47,44 @@ pub Time is Shown {
 }
 
 // A bare "01:00" could mean either end of the wedding day, and a wrong guess would move a curfew or
-// a late-night rate by 24 hours. So a time before dawn has to name its day.
+// a late-night rate by 24 hours. So a time before dawn has to name its day. So does one with a
+// one-digit hour, since "6:00" often means the evening.
 pub Time is FromText {
-  misfit =
-    "must be a time such as 18:30, or before 06:00 one with its day, such as 00:30+1 or 05:00+0"
+  misfit = "must be a time on a 24-hour clock, such as 18:30 or 09:00. One with a one-digit hour, "
+    + "or before 06:00, has to name its day, as in 9:00+0 for that morning or 00:30+1 for that night"
 
-  fn read(text: Str) -> Time? {
-    (clock, suffix) = text.cut('+')
-    minute = try read_clock(clock)
-    day_digits = suffix else return if minute >= dawn { Time { minute } } else { none }
-    day = try read_below(day_digits, 7)
-    Time { minute: day * minutes_per_day + minute }
+  fn read(text: Str) -> Time? { read_time(text, first_bare_minute: dawn) }
+}
+
+// The time of a curfew or a late-night rate. Any Time will do, but JSON has a stricter rule for it.
+pub type NightTime = Time where true
+
+// People write "11:30" for the evening and "12:30" for the night, so a NightTime that's before this
+// one has to name its day.
+const afternoon = 13 * minutes_per_hour
+
+pub NightTime is StandIn {
+  rejection = "must be a time on a 24-hour clock, such as 23:30. One before 13:00 has to name its "
+    + "day, as in 11:30+0 for that morning or 00:30+1 for that night"
+
+  fn stand_in(self) -> Text {
+    if dawn <= @minute < afternoon { "{self}+0" } else { "{self}" }
   }
+
+  fn from_stand_in(take text: Text) -> NightTime? { read_time(text, first_bare_minute: afternoon) }
+}
+
+// A bare time is one that doesn't name its day.
+fn read_time(text: Str, first_bare_minute: Int) -> Time? {
+  (clock, suffix) = text.cut('+')
+  minute = try read_clock(clock)
+  if suffix is some(day_digits) {
+    day = try read_below(day_digits, 7)
+    return Time { minute: day * minutes_per_day + minute }
+  }
+
+  has_one_digit_hour = clock.find(':') == 1
+  if has_one_digit_hour or minute < first_bare_minute { none } else { Time { minute } }
 }
 
 // Reads H:MM or HH:MM, as minutes since midnight.

@@ -1,12 +1,16 @@
 test "a time is counted from the midnight before the wedding" {
   expect Time.read("18:30") == Time { minute: 1110 }
-  expect Time.read("6:00") == Time { minute: 360 }
+  expect Time.read(each("06:00", "6:00+0")) == Time { minute: 360 }
   expect Time.read("05:00+0") == Time { minute: 300 }
   expect Time.read("00:30+1") == Time { minute: 1470 }
 }
 
 test "a time in the small hours has to name its day" {
   expect Time.read(each("00:00", "01:00", "05:59")) is none
+}
+
+test "a time with a one-digit hour has to name its day" {
+  expect Time.read(each("6:00", "9:59")) is none
 }
 
 test "other text isn't a time" {
