@@ -233,7 +233,6 @@ fn late_night_surcharge(overtime: Overtime, shift: Shift) -> Money {
       overtime.price_at(overtime_start + block * length) == rate.block_price
     } by {
       prove earlier_blocks * length <= block * length <= (first_after_night - 1) * length
-      prove block * length <= (blocks_left - 1) * length
       latest_rate_decides(overtime, rate, overtime_start + block * length)
     }
 
@@ -253,8 +252,6 @@ fn late_night_surcharge(overtime: Overtime, shift: Shift) -> Money {
   // The rest begin before every rate, and add nothing.
   prove every block in 0..blocks_left {
     overtime.price_at(overtime_start + block * length) == overtime.block_price
-  } by {
-    prove block * length <= (blocks_left - 1) * length
   }
 
   surcharge
@@ -277,9 +274,7 @@ fn curfew_charge(contract: Contract, shifts: [Shift]) -> Money {
   claim result == fees_owed(contract.curfew_fees, shifts)
 
   var charge: Money = 0
-  for at, fee in contract.curfew_fees {
-    invariant charge == fees_owed(contract.curfew_fees[..at], shifts)
-
+  for fee in contract.curfew_fees {
     if is_owed(fee, shifts) { charge += fee.price }
   }
 

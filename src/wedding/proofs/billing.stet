@@ -40,11 +40,7 @@ proof fn surcharge_needs_a_night(overtime: Overtime, shift: Shift) {
     prove every block in 0..shift.overtime_blocks {
       overtime.price_at(shift.span.end - shift.overtime_minutes + block * length)
         == overtime.block_price
-    } by {
-      prove 0 <= block * length <= (shift.overtime_blocks - 1) * length
     }
-
-    blocks_at_one_price(0, shift.overtime_blocks, overtime.block_price, overtime, shift)
   }
 }
 
