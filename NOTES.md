@@ -9,12 +9,19 @@ None.
 3. A timeline that passes a hard curfew is reported as impossible, whatever the budget. No other timeline is.
 4. No event starts before the ones that it follows are over, and none is pushed further than it has to be.
 5. Every delay at which the total changes is listed, and no other.
-6. Prebooking another hour is advised exactly when it would be cheaper.
+6. `slack` advises prebooking another hour exactly when it would be cheaper. `late` never does.
 7. A vendor never pays a night's fee or late-night price unless they're on the clock during that night.
 8. Free slack, the jumps and the prebooking advice agree with the bill, also where a delay carries work past 06:00.
+9. Giving the advised lengths back as `--length` makes a possible day with exactly the advised total, which is never more than a possible day costs uncut.
+10. No cut goes below an event's shortest, or into the past.
+11. An event that runs longer, within its time to spare, never raises the bill or passes a hard curfew.
+12. With no delay or length given, `late` has the plan's own bill.
+
+Rules 1, 5 and 8 are about the total that `bill` gives, where a vendor's arrival moves with the delay.
 
 ## Other rules
-- Included hours move with their events. A vendor's clock starts with the setup for their first event, wherever that falls, so a delay can also lower the bill.
+- In `bill` and `slack`, included hours move with their events. A vendor's clock starts with the setup for their first event, wherever that falls, so a delay can also lower the bill.
+- In `late`, each of a vendor's planned spans keeps its start, and is never split. Spans that come to overlap, or to be less than a release gap apart, become one, which can also lower the bill.
 - A contract has one allowance of hours for all the events that it names, used up in order of time. Setup, packing up and waiting between events all use it.
 - Only an idle gap that the contract says is long enough to go off the clock ends a continuous span. With no such term, a vendor's day is one span.
 - A block costs the price in force when it begins, so one from 22:59 to 23:29 escapes a rate from 23:00. Late-night rates don't apply to included hours.
@@ -29,7 +36,12 @@ None.
 - A rate or a fee at exactly 06:00 lasts until 06:00 on the next day.
 - A fall in the total is a jump too. Free slack ends at the first delay that costs more than the plan, even if a longer one doesn't.
 - Prebooking is weighed for one vendor and one hour at a time, and isn't advised on a tie.
-- If `--event` or `--up-to` is given twice, the last one counts.
+- Time to spare is for one event at a time, and ends at the first minute that costs more, even if a later one doesn't. The limit of a week doesn't end it.
+- Whether an event is over goes by the day with its delays and lengths, before any cuts. A cut may end an event exactly at `--now`.
+- A `--length` may be below the event's `shortest_minutes`. One that equals the planned length still keeps the event from being cut.
+- `late` refuses bad input, including a day that ends beyond the week, before it looks at any hard curfew.
+- A plan that's impossible as written gets the answer of `slack` from `late`, even if a `--length` would make the day possible.
+- If `--event`, `--up-to` or `--now` is given twice, the last one counts.
 - Times are on one clock, with no time zone or daylight saving change. Money is in one currency, with two decimal places.
-- Names are matched exactly. A plan is refused for an unknown field or event, a repeated name, a cycle of links, a contract with no events, two late-night rates with one start, or a late-night price below the usual one.
+- Names are matched exactly, and sorted by their bytes, so `Z` comes before `a`. A plan is refused for an unknown field or event, a repeated name, a cycle of links, a contract with no events, a `shortest_minutes` above the event's `minutes`, two late-night rates with one start, or a late-night price below the usual one.
 - So that a bill can't overflow, a plan ends within a week, a length or a delay is at most a week, and a price is at most 1,000,000,000. There may be 1,000 contracts, each with 1,000 curfew fees.
