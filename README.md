@@ -49,6 +49,7 @@ A plan is a JSON file such as [examples/garden.json](examples/garden.json). Requ
 | **`name`**, **`minutes`** | Its name and length. |
 | `at` | It doesn't start before this time. It needs `at`, `after` or both. |
 | `after` | Each **`event`** that it waits for, with any `gap_minutes` between them. |
+| `shortest_minutes` | What it may be cut to if the day runs late, which can't be above its `minutes`. |
 
 | A contract | |
 |-|-|

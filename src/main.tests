@@ -377,3 +377,26 @@ test "a hard curfew in the morning is printed like any other time" with scenario
     expect printed.contains("venue finishes at 23:10, past the hard curfew of 09:00\n")
   })
 }
+
+fn garden_with_cuts(shortest_dinner: Int = 85) -> Text {
+  garden
+    .replace(`"name": "cocktails",`, `"name": "cocktails", "shortest_minutes": 40,`)
+    .replace(`"name": "dinner",`, "\"name\": \"dinner\", \"shortest_minutes\": {shortest_dinner},")
+    .replace(`"name": "party",`, `"name": "party", "shortest_minutes": 120,`)
+}
+
+test "shortest lengths make no difference to bill or slack" with scenarios {
+  command = each("bill -", "bill - --delay ceremony=45", "slack -")
+  with_evening(() => {
+    answer = run_command(command, input: garden_with_cuts())
+    expect answer.exit_code == 0 and answer == run_command(command, input: garden)
+  })
+}
+
+test "a shortest length above the event's own is refused" with scenarios {
+  command = each("bill -", "slack -")
+  with_evening(() => {
+    expect run_command(command, input: garden_with_cuts(shortest_dinner: 101))
+      == refused("\"dinner\" has a `shortest_minutes` above its `minutes`")
+  })
+}

@@ -26,6 +26,7 @@ pub data DraftEvent {
   minutes: Minutes,
   at: StartTime? = none,
   after: List<DraftLink> = [],
+  shortest_minutes: Minutes? = none,  // What it may be cut to, if the day runs late.
 }
 
 pub data DraftLink { event: Text, gap_minutes: Minutes = 0 }
@@ -40,6 +41,7 @@ pub type Problem =
   | repeated_vendor(Text)
   | unknown_event(name: Text, named_by: Text)
   | no_start(event: Text)
+  | shortest_too_long(event: Text)
   | no_events(vendor: Text)
   | cycle(events: List<Text>)
   | too_late(event: Text)
@@ -52,6 +54,7 @@ pub Problem is Shown {
       :repeated_vendor(name) => "two contracts are with \"{name}\""
       :unknown_event(name, named_by) => "\"{named_by}\" refers to \"{name}\", which isn't an event"
       :no_start(event) => "\"{event}\" needs a time to start `at`, or an event to come `after`"
+      :shortest_too_long(event) => "\"{event}\" has a `shortest_minutes` above its `minutes`"
       :no_events(vendor) => "the contract with \"{vendor}\" names no events"
       :cycle(events) => "these events wait for each other: {events.join(", ")}"
       :too_late(event) => "\"{event}\" ends more than a week after the wedding day begins"
@@ -83,10 +86,11 @@ pub spec fn is_named(events: [Event], id: Int, name: Str) -> Bool {
   0 <= id < events.size and events[id].name == name
 }
 
-// Whether one of `events` has the name, the length and the links that the planner wrote.
+// Whether one of `events` has the name, the lengths and the links that the planner wrote.
 pub spec fn is_as_written(event: Event, written: DraftEvent, events: [Event]) -> Bool {
   event.name == written.name
     and event.minutes == written.minutes
+    and event.shortest_minutes == written.shortest_minutes
     and event.after.size == written.after.size
     and every at, link in event.after {
       is_named(events, link.event, written.after[at].event)
@@ -119,13 +123,17 @@ pub spec fn Draft.can_start(self, event: DraftEvent) -> Bool {
     and every link in event.after { @has_event(link.event) }
 }
 
+pub spec fn DraftEvent.has_lengths_in_order(self) -> Bool {
+  if @shortest_minutes is some(shortest) { shortest <= @minutes } else { true }
+}
+
 pub spec fn Draft.can_book(self, contract: Contract) -> Bool {
   contract.events.size > 0 and every name in contract.events { @has_event(name) }
 }
 
-// Whether its names are distinct and known, and it leaves out nothing that's needed.
+// Whether its names are distinct and known, its lengths agree, and nothing needed is left out.
 pub spec fn Draft.is_well_formed(self) -> Bool {
-  @events.all(event => @can_start(event))
+  @events.all(event => @can_start(event) and event.has_lengths_in_order())
     and @contracts.all(contract => @can_book(contract))
     and @events.all_distinct(event => event.name)
     and @contracts.all_distinct(contract => contract.vendor)
@@ -198,6 +206,7 @@ pub fn Plan.of(draft: Draft) -> Plan fails Problem {
     earliest: event.at else Time { minute: 0 },
     minutes: event.minutes,
     after: event.after.map(link => Link { event: ids[link.event], gap: link.gap_minutes }),
+    shortest_minutes: event.shortest_minutes,
   })
 
   bookings = draft.contracts.map(contract => Booking {
@@ -238,9 +247,15 @@ fn check_draft(draft: Draft) {
   prove draft.events.all_distinct(event => event.name)
   prove every name in names { draft.has_event(name) }
   for at, event in draft.events {
-    invariant every done in draft.events[..at] { draft.can_start(done) }
+    invariant every done in draft.events[..at] {
+      draft.can_start(done) and done.has_lengths_in_order()
+    }
 
     if event.at is none and event.after.is_empty() { fail Problem.no_start(event.name) }
+    if event.shortest_minutes is some(shortest) and shortest > event.minutes {
+      fail Problem.shortest_too_long(event.name)
+    }
+
     for link in event.after {
       if not names.has(link.event) { fail Problem.unknown_event(link.event, event.name) }
     }

@@ -48,6 +48,17 @@ test "every event needs a start that can be worked out" {
     == "these events wait for each other: dance"
 }
 
+test "an event's shortest length may be anything up to its own" {
+  for shortest in [0, 90] {
+    plan = load([dinner.replace("90", "90, \"shortest_minutes\": {shortest}"), dance], [])
+    expect plan.events[0].shortest_minutes == shortest and plan.events[1].shortest_minutes is none
+  }
+
+  expect refusal([dinner.replace("90", `90, "shortest_minutes": 91`)], [])
+    == "\"dinner\" has a `shortest_minutes` above its `minutes`"
+  expect load([dinner.replace("90", `90, "shortest_minutes": -1`)], []) fails json.Error { .. }
+}
+
 test "a plan that's too large to price is refused" {
   expect load([dinner.replace("90", "10000")], []) fails Problem.too_late("dinner")
   expect load([dinner, dance], List.filled(1001, band)) fails Problem.too_many_contracts

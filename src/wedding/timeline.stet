@@ -7,7 +7,13 @@ import ./units { Minutes, Span, Time }
 // An event's position in the list of events.
 pub type EventId = Size
 
-pub data Event { name: Text, earliest: Time, minutes: Minutes, after: List<Link> = [] }
+pub data Event {
+  name: Text,
+  earliest: Time,
+  minutes: Minutes,
+  after: List<Link> = [],
+  shortest_minutes: Minutes? = none,
+}
 
 // An event that has to be over `gap` minutes before another one starts.
 pub data Link { event: EventId, gap: Minutes = 0 }
