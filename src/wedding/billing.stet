@@ -141,12 +141,7 @@ pub fn invoice(contract: Contract, event_times: [Span], extra_minutes: Minutes =
 
   claim result.curfew_fees == fees_owed(contract.curfew_fees, result.shifts)
 
-  duties = event_times.map(time => Span {
-    start: time.start - contract.setup_minutes,
-    end: time.end + contract.teardown_minutes,
-  })
-
-  worked = continuous_spans(duties, contract.release_gap_minutes)
+  worked = spans_of(contract, event_times)
   shifts = count_overtime(worked, contract.included_minutes + extra_minutes, contract.overtime)
   proof separate_shifts_are_in_order(shifts, contract.release_gap_minutes)
   Invoice {
@@ -177,6 +172,18 @@ pub proof fn nights_off_cost_nothing(contract: Contract, event_times: [Span], ex
       surcharge_needs_a_night(contract.overtime, shift)
     }
   }
+}
+
+// The continuous spans of a vendor whose events happen at `event_times`.
+internal fn spans_of(contract: Contract, event_times: [Span]) -> List<Span> {
+  claim are_spans_of(result, contract, event_times)
+
+  duties = event_times.map(time => Span {
+    start: time.start - contract.setup_minutes,
+    end: time.end + contract.teardown_minutes,
+  })
+
+  continuous_spans(duties, contract.release_gap_minutes)
 }
 
 // Spends the included time on the spans in order, and counts what's left of each as overtime.
