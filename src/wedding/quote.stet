@@ -126,8 +126,7 @@ pub fn quote(plan: Plan, delays: [Delay]) -> Quote {
   }
 
   times = schedule(plan.events, delays)
-  breaches =
-    late_events(plan, times) + plan.bookings.filter_map(booking => late_vendor(booking, times))
+  breaches = find_breaches(plan, times)
   if not breaches.is_empty() { return Quote { times, outcome: :impossible(breaches) } }
 
   Quote { times, outcome: :possible(bill(plan.bookings, times)) }
@@ -158,8 +157,14 @@ fn bill(bookings: [Booking], times: [Span]) -> Bill {
   Bill { invoices, prebooking_savings, total }
 }
 
-fn event_times(booking: Booking, times: [Span]) -> List<Span> {
+internal fn event_times(booking: Booking, times: [Span]) -> List<Span> {
   booking.events.map(id => times[id])
+}
+
+internal fn find_breaches(plan: Plan, times: [Span]) -> List<Breach> {
+  proved require times.size == plan.events.size
+
+  late_events(plan, times) + plan.bookings.filter_map(booking => late_vendor(booking, times))
 }
 
 fn late_events(plan: Plan, times: [Span]) -> List<Breach> {

@@ -1,0 +1,86 @@
+// Prices a day that's running late. Its vendors arrive when they were told to, and don't move with
+// a delay as they do in `quote`.
+
+pub module
+
+import ./billing { Invoice, invoice }
+import ./call_times { held_times }
+import ./outlook { Impossible }
+import ./plan { Booking, Plan, Problem }
+import ./quote { Bill, Quote, event_times, find_breaches, quote }
+import ./timeline { Delay, EventId, schedule_with }
+import ./units { Minutes, Money, Span, Time, minutes_per_week }
+
+// What has happened so far.
+pub data Progress {
+  delays: List<Delay> = [],
+  lengths: List<Length> = [],  // For one event, the last counts.
+  now: Time? = none,
+}
+
+// Replaces an event's length.
+pub data Length { event: EventId, minutes: Minutes }
+
+// The day that a plan has turned into. Its bill has no prebooking savings, as it's too late to
+// book.
+pub type LateDay {
+  pub readonly plan: Plan,
+  pub readonly progress: Progress,
+  pub readonly minutes: List<Size>,  // How long each of the plan's events is now.
+  pub readonly quote: Quote,
+  pub readonly planned_total: Money,
+}
+
+// Fails with `:too_late` if the day would end beyond a plan's limit of a week, or else with
+// `Impossible` if the plan passes a hard curfew as it's written.
+pub fn LateDay.of(take plan: Plan, take progress: Progress) -> LateDay fails Problem | Impossible {
+  require every delay in progress.delays { delay.event < plan.events.size }
+  require every length in progress.lengths { length.event < plan.events.size }
+
+  minutes = replace_lengths(plan, progress.lengths)
+
+  // This comes before any pricing, since a longer day's bill could overflow.
+  times = schedule_with(plan.events, minutes, progress.delays)
+  if times.find_where(time => time.end > minutes_per_week) is some(id) {
+    fail Problem.too_late(plan.events[id].name)
+  }
+
+  planned_total = match take quote(plan, []).outcome {
+    :possible(bill) => bill.total
+    :impossible(breaches) => fail Impossible { breaches }
+  }
+
+  priced = late_quote(plan, progress.delays, minutes)
+  LateDay { plan, progress, minutes, quote: priced, planned_total }
+}
+
+fn replace_lengths(plan: Plan, lengths: [Length]) -> List<Size> {
+  var minutes: List<Size> = plan.events.map(event => event.minutes)
+  for length in lengths { minutes[length.event] = length.minutes }
+  minutes
+}
+
+// Works out the day with these delays, if its events last for these `minutes`.
+internal fn late_quote(plan: Plan, delays: [Delay], minutes: [Size]) -> Quote {
+  times = schedule_with(plan.events, minutes, delays)
+  breaches = find_breaches(plan, times)
+  if not breaches.is_empty() { return Quote { times, outcome: :impossible(breaches) } }
+
+  planned = planned_times(plan)
+  invoices = plan.bookings.map(booking => late_invoice(booking, planned, times))
+  total = invoices.sum(each => each.total())
+  bill = Bill { invoices, prebooking_savings: List.filled(invoices.size, none), total }
+  Quote { times, outcome: :possible(bill) }
+}
+
+fn planned_times(plan: Plan) -> List<Span> {
+  plan.events.map(event => Span {
+    start: event.earliest.minute,
+    end: event.earliest.minute + event.minutes,
+  })
+}
+
+fn late_invoice(booking: Booking, planned: [Span], times: [Span]) -> Invoice {
+  held = held_times(booking.contract, event_times(booking, planned), event_times(booking, times))
+  invoice(booking.contract, held)
+}
