@@ -6,13 +6,17 @@ import ./billing { Charge, Invoice, Shift, invoice }
 import ./contract { Contract, CurfewFee, LateRate, MealBreak, Overtime }
 import ./outlook { Change, Cutoff, Impossible, Jump, bill_after, outlook }
 import ./plan { Draft, DraftEvent, DraftLink, Plan }
-import ./quote { Breach, quote }
+import ./quote { Breach, Quote, quote }
 import ./timeline { Delay }
 import ./units { Minutes, Money, Span, Time }
 
 // Pushes events later until nothing moves, and returns each one's start and end. `held` has names,
-// each with a time before which that event can't start.
-fn settle(draft: Draft, held: [(Text, Int)]) -> Map<Text, (Int, Int)> {
+// each with a time before which that event can't start. `lengths` replace the draft's.
+pub fn settle(
+  draft: Draft,
+  held: [(Text, Int)],
+  lengths: [(Text, Int)] = [],
+) -> Map<Text, (Int, Int)> {
   var times = Map.of(draft.events, event => (event.name, (0, 0)))
   for _ in draft.events {
     for event in draft.events {
@@ -22,21 +26,22 @@ fn settle(draft: Draft, held: [(Text, Int)]) -> Map<Text, (Int, Int)> {
       }
 
       for link in event.after { start = max(start, times[link.event].1 + link.gap_minutes) }
-      times[event.name] = (start, start + event.minutes)
+      given = lengths.last_where(((name, _)) => name == event.name)
+      times[event.name] = (start, start + (given.map(pair => pair.1) else event.minutes))
     }
   }
 
   times
 }
 
-fn is_on_clock(contract: Contract, duties: [(Int, Int)], minute: Int) -> Bool {
+pub fn is_on_clock(contract: Contract, duties: [(Int, Int)], minute: Int) -> Bool {
   if duties.any(((start, end)) => start <= minute < end) { return true }
   idle_from = duties.map(duty => duty.1).filter(end => end <= minute).max() else return false
   idle_until = duties.map(duty => duty.0).filter(start => start > minute).min() else return false
   not (contract.release_gap_minutes is some(gap) and idle_until - idle_from >= gap)
 }
 
-fn duties_of(contract: Contract, times: Map<Text, (Int, Int)>) -> List<(Int, Int)> {
+pub fn duties_of(contract: Contract, times: Map<Text, (Int, Int)>) -> List<(Int, Int)> {
   contract.events.map(
     name => (times[name].0 - contract.setup_minutes, times[name].1 + contract.teardown_minutes)
   )
@@ -131,6 +136,14 @@ pub data Day { times: Map<Text, (Int, Int)>, invoices: List<Invoice>, breaches: 
 pub fn model_day(draft: Draft, delays: [(Text, Int)]) -> Day {
   planned = settle(draft, [])
   times = settle(draft, delays.map(((name, minutes)) => (name, planned[name].0 + minutes)))
+  day_of(draft, times, contract => duties_of(contract, times))
+}
+
+pub fn day_of(
+  draft: Draft,
+  times: Map<Text, (Int, Int)>,
+  duties_for: fn(Contract) -> List<(Int, Int)>,
+) -> Day {
   var invoices = List<Invoice>(), breaches = List<Breach>()
   for name, (_, end) in times {
     if draft.hard_curfew is some(curfew) and end > curfew.minute {
@@ -139,7 +152,7 @@ pub fn model_day(draft: Draft, delays: [(Text, Int)]) -> Day {
   }
 
   for contract in draft.contracts {
-    duties = duties_of(contract, times)
+    duties = duties_for(contract)
     invoices.push(cost(contract, duties))
     end = Time { minute: leaves_at(duties) }
     if contract.hard_curfew is some(curfew) and end.minute > curfew.minute {
@@ -181,7 +194,7 @@ fn causes(draft: Draft, before: Day, after: Day) -> List<Change> {
 }
 
 // The library doesn't keep events in the draft's order.
-fn by_name(breaches: [Breach]) -> List<Breach> { breaches.sorted_by(breach => "{breach.by}") }
+pub fn by_name(breaches: [Breach]) -> List<Breach> { breaches.sorted_by(breach => "{breach.by}") }
 
 // Returns the draft with one contract rewritten to include another hour, if that's on offer.
 fn prebooked(take draft: Draft, at: Int) -> Draft {
@@ -291,14 +304,17 @@ pub fn random_delays(seed: u64, draft: Draft) -> List<(Text, Int)> {
   })
 }
 
-fn id_of(plan: Plan, name: Str) -> Size {
+pub fn id_of(plan: Plan, name: Str) -> Size {
   plan.find_event(name) else panic("a plan has all of its draft's events")
 }
 
 fn expect_models_quote(draft: Draft, delays: [(Text, Int)]) {
-  expected = model_day(draft, delays)
   plan = Plan.of(draft)
   found = quote(plan, delays.map(((name, minutes)) => Delay { event: id_of(plan, name), minutes }))
+  expect_same_day(plan, found, model_day(draft, delays))
+}
+
+pub fn expect_same_day(plan: Plan, found: Quote, expected: Day) {
   expect found.times.size == expected.times.size
   for name, (start, end) in expected.times {
     expect found.times[id_of(plan, name)] == Span { start, end }

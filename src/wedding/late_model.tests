@@ -1,0 +1,96 @@
+// Compares a late day with the slow model in model.tests, on random weddings.
+
+import random
+import ./contract { Contract }
+import ./late { LateDay, Length, Progress }
+import ./model { Day, by_name, day_of, duties_of, expect_same_day, id_of, is_on_clock }
+import ./model { model_day, random_delays, random_draft, settle }
+import ./outlook { Impossible }
+import ./plan { Draft, Plan, Problem }
+import ./timeline { Delay }
+import ./units { Time }
+
+// A wedding and what has happened to it. Each delay or length is an event's name and some minutes.
+pub data Story { draft: Draft, delays: List<(Text, Int)>, lengths: List<(Text, Int)>, now: Int? }
+
+fn Story.times(self) -> Map<Text, (Int, Int)> {
+  planned = settle(@draft, [])
+  held = @delays.map(((name, minutes)) => (name, planned[name].0 + minutes))
+  settle(@draft, planned.map((name, time) => (name, time.0)) + held, @lengths)
+}
+
+// Each duty reaches back for as long as the vendor was to be on the clock before it.
+fn Story.duties(self, contract: Contract, times: Map<Text, (Int, Int)>) -> List<(Int, Int)> {
+  planned = duties_of(contract, settle(@draft, []))
+  var duties = duties_of(contract, times)
+  for at, (start, _) in planned {
+    var call_time = start
+    while is_on_clock(contract, planned, call_time - 1) { call_time -= 1 }
+    duties[at].0 = call_time
+  }
+
+  duties
+}
+
+pub fn Story.day(self) -> Day {
+  times = @times()
+  day_of(@draft, times, contract => @duties(contract, times))
+}
+
+pub fn Story.is_too_late(self) -> Bool { @times().any((_, time) => time.1 > 7 * 24 * 60) }
+
+// An event may be given two lengths.
+pub fn random_story(seed: u64) -> Story {
+  draft = random_draft(seed)
+  var rng = random.new(seed +% 1)
+  lengths = List.filled_by(
+    rng.below(3),
+    _ => (draft.events[rng.below(draft.events.size)].name, rng.below(90)),
+  )
+
+  now = if rng.below(3) == 0 { none } else { some(1200 + 5 * rng.below(50)) }
+  Story { draft, delays: random_delays(seed, draft), lengths, now }
+}
+
+// The library's answer to the same story.
+fn Story.late_day(self) -> LateDay {
+  plan = Plan.of(@draft)
+  LateDay.of(plan, Progress {
+    delays: @delays.map(((name, minutes)) => Delay { event: id_of(plan, name), minutes }),
+    lengths: @lengths.map(((name, minutes)) => Length { event: id_of(plan, name), minutes }),
+    now: @now.map(minute => Time { minute }),
+  })
+}
+
+fn expect_models_day(story: Story) {
+  planned = model_day(story.draft, [])
+  if story.is_too_late() {
+    expect story.late_day() fails Problem.too_late(name) and story.times()[name].1 > 7 * 24 * 60
+  } else if planned.total() is none {
+    expect story.late_day() fails Impossible { breaches }
+      and by_name(breaches) == by_name(planned.breaches)
+  } else {
+    day = story.late_day()
+    expect planned.total() == day.planned_total
+    expect_same_day(day.plan, day.quote, story.day())
+  }
+}
+
+test "a late day has the model's times, and its invoices or its breaches" (seed: u64) {
+  expect_models_day(random_story(seed))
+}
+
+test "any terms that a contract can hold give the model's late day" (seed: u64, terms: Contract) {
+  set_time_limit(120s)
+  var story = random_story(seed)
+  story.draft.contracts = [Contract { ..terms, events: story.draft.contracts[0].events }]
+  expect_models_day(story)
+}
+
+test "with no delay or length, a late day is the day that was planned" (seed: u64) {
+  story = Story { ..random_story(seed), delays: [], lengths: [] }
+  planned = model_day(story.draft, [])
+  if planned.total() is none { return }
+  day = story.late_day()
+  expect_same_day(day.plan, day.quote, planned)
+}
