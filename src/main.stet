@@ -4,9 +4,10 @@ import cli
 import io
 import system
 import ./report
-import ./wedding/outlook { outlook }
-import ./wedding/plan { Plan }
-import ./wedding/quote { quote }
+import ./wedding/late { LateDay, Length, Progress }
+import ./wedding/outlook { Impossible, outlook }
+import ./wedding/plan { Plan, Problem }
+import ./wedding/quote { Quote, quote }
 import ./wedding/timeline { Delay, EventId }
 import ./wedding/units { Minutes }
 
@@ -14,6 +15,7 @@ import ./wedding/units { Minutes }
 type Command =
   | bill(plan: cli.FileOrDash, BillOptions)  // show the timeline, and each vendor's spans and cost
   | slack(plan: cli.FileOrDash, SlackOptions)  // show what a delay to each event would cost
+  | late(plan: cli.FileOrDash, LateOptions)  // price a day that's running late
 
 data BillOptions {
   delays: List<Text>,  // start an event later than planned
@@ -24,9 +26,18 @@ data SlackOptions {
   up_to: Minutes = 120,  // the longest delay to try
 }
 
+data LateOptions {
+  delays: List<Text>,   // start an event later than planned
+  lengths: List<Text>,  // make an event longer or shorter
+}
+
 Command is cli.Cli
 BillOptions is cli.Cli { delays as "--delay EVENT=MINUTES" }
 SlackOptions is cli.Cli { event as "--event NAME", up_to as "--up-to MINUTES" }
+
+LateOptions is cli.Cli {
+  delays as "--delay EVENT=MINUTES", lengths as "--length EVENT=MINUTES"
+}
 
 table Exit    | code: u8 {
   done        | 0
@@ -49,22 +60,33 @@ fn find_event(plan: Plan, name: Str) -> EventId {
 }
 
 fn read_delay(plan: Plan, text: Str) -> Delay {
+  (event, minutes) = read_event_minutes(plan, "--delay", text)
+  Delay { event, minutes }
+}
+
+fn read_length(plan: Plan, text: Str) -> Length {
+  (event, minutes) = read_event_minutes(plan, "--length", text)
+  Length { event, minutes }
+}
+
+fn read_event_minutes(plan: Plan, option: Str, text: Str) -> (EventId, Minutes) {
   (name, digits) = text.cut_last('=')
   minutes = read_minutes(digits) else fail BadInput {
-    message: "--delay needs EVENT=MINUTES, from 0 to a week, and not \"{text}\"",
+    message: "{option} needs EVENT=MINUTES, from 0 to a week, and not \"{text}\"",
   }
 
-  Delay { event: find_event(plan, name), minutes }
+  (find_event(plan, name), minutes)
 }
 
 fn read_minutes(digits: Str?) -> Minutes? { Minutes.of(try (try digits).to_int()) }
 
 fn bill(plan: Plan, options: BillOptions) -> Answer {
   day = quote(plan, options.delays.map(text => read_delay(plan, text)))
-  Answer {
-    text: report.day(plan, day),
-    exit: if day.outcome is :possible(_) { :done } else { :impossible },
-  }
+  Answer { text: report.day(plan, day), exit: exit_for(day) }
+}
+
+fn exit_for(day: Quote) -> Exit {
+  if day.outcome is :possible(_) { :done } else { :impossible }
 }
 
 fn slack(plan: Plan, options: SlackOptions) -> Answer {
@@ -89,10 +111,30 @@ fn chosen_events(plan: Plan, name: Text?) -> List<EventId> {
   ids.sorted_by(id => plan.events[id].earliest.minute)
 }
 
+fn late(take plan: Plan, options: LateOptions) -> Answer {
+  progress = Progress {
+    delays: options.delays.map(text => read_delay(plan, text)),
+    lengths: options.lengths.map(text => read_length(plan, text)),
+  }
+
+  day = LateDay.of(plan, progress) catch e {
+    match e {
+      Problem(problem) => fail BadInput { message: "{problem}" }
+      Impossible(as_written) => return Answer {
+        text: report.impossible(as_written.breaches),
+        exit: :impossible,
+      }
+    }
+  }
+
+  Answer { text: report.late_day(day), exit: exit_for(day.quote) }
+}
+
 fn run(command: Command) -> Answer {
   match command {
     :bill(file, options) => bill(load(file), options)
     :slack(file, options) => slack(load(file), options)
+    :late(file, options) => late(load(file), options)
   }
 }
 

@@ -163,7 +163,7 @@ test "a name in a plan can't control the terminal" with scenarios {
     .replace("venue", `\u001b[2Jvenue`)
     .replace("5000", `5000, "prebook_hour_price": 450`)
   with_evening(() => {
-    for command in ["bill -", "bill - --delay dance=61", "slack -"] {
+    for command in ["bill -", "bill - --delay dance=61", "slack -", "late -"] {
       printed = run_command(command, input: input).stdout
       expect printed.contains("[2Jdinner") and printed.contains("[2Jvenue")
       expect not printed.bytes.has(0x1b)
@@ -394,9 +394,109 @@ test "shortest lengths make no difference to bill or slack" with scenarios {
 }
 
 test "a shortest length above the event's own is refused" with scenarios {
-  command = each("bill -", "slack -")
+  command = each("bill -", "slack -", "late -")
   with_evening(() => {
     expect run_command(command, input: garden_with_cuts(shortest_dinner: 101))
       == refused("\"dinner\" has a `shortest_minutes` above its `minutes`")
+  })
+}
+
+fn late_garden(options: Str) -> CommandResult {
+  run_command("late - {options}", input: garden_with_cuts())
+}
+
+// The lines that were printed, without the padding in their tables.
+fn rows(answer: CommandResult) -> List<Text> {
+  answer.stdout.lines().map(line => line.words().list().join(" "))
+}
+
+test "late has bill's timeline, with each vendor on the clock from their call time" with scenarios {
+  expected = """
+    Vendor        On the clock    Overtime
+    venue         15:00 to 23:45  15 min, billed as 1 x 60
+    photographer  13:45 to 20:35  20 min, billed as 1 x 30
+    band          16:05 to 23:30  25 min, billed as 1 x 30
+    caterer       15:50 to 21:00  none
+    shuttle       14:45 to 15:30  none
+    shuttle       22:30 to 23:50  35 min, billed as 2 x 30
+
+    Vendor            Base  Overtime  Late night  Meal breaks  Curfew fees     Total
+    venue         8,000.00    750.00           -            -       400.00  9,150.00
+    photographer  3,200.00    225.00           -        45.00            -  3,470.00
+    band          4,500.00    300.00           -            -            -  4,800.00
+    caterer       5,400.00         -           -       180.00            -  5,580.00
+    shuttle         600.00    120.00           -            -            -    720.00
+
+    Total: 23,720.00, which is 720.00 over the budget of 23,000.00
+    As planned: 21,745.00
+
+    """
+  with_evening(() => {
+    (timeline, _) = run_command("bill - --delay ceremony=45", input: garden).stdout.cut_text("\n\n")
+    expect late_garden("--delay ceremony=45")
+      == CommandResult { stdout: "{timeline}\n\n{expected}" }
+  })
+}
+
+test "a longer event pushes the rest, and a shorter one doesn't pull them" with scenarios {
+  with_evening(() => {
+    longer = late_garden("--length dinner=85 --length dinner=130")
+    expect rows(longer).has("first dance 20:20 to 20:30 30 min late")
+    expect longer.stdout.contains("\nTotal: 23,660.00,")
+
+    shorter = rows(late_garden("--length dinner=85"))
+    expect shorter.has("dinner 18:00 to 19:25") and shorter.has("first dance 19:50 to 20:00")
+  })
+}
+
+const shuttle_rides = `{"events": [{"name": "ride in", "at": "15:00", "minutes": 40},`
+  + `{"name": "ride home", "at": "17:00", "minutes": 40}],`
+  + `"contracts": [{"vendor": "shuttle", "events": ["ride in", "ride home"],`
+  + `"base_price": 500, "included_minutes": 0, "release_gap_minutes": 60,`
+  + `"overtime": {"block_minutes": 30, "block_price": 100}}]}`
+
+test "late joins spans that come less than a release gap apart" with scenarios {
+  (options, spans, total) = each(
+    (
+      `--delay "ride in=20"`,
+      "15:00 to 16:00  60 min, billed as 2 x 30\nshuttle  17:00 to 17:40  40 min, billed as 2 x 30",
+      "900.00",
+    ),
+    (`--delay "ride in=21"`, "15:00 to 17:40  160 min, billed as 6 x 30", "1,100.00"),
+    (
+      `--delay "ride in=21" --delay "ride home=30"`,
+      "15:00 to 18:10  190 min, billed as 7 x 30",
+      "1,200.00",
+    ),
+  )
+
+  with_evening(() => {
+    printed = run_command("late - {options}", input: shuttle_rides).stdout
+    expect printed.contains("Overtime\nshuttle  {spans}\n\n")
+    expect printed.contains("\nTotal: {total}\nAs planned: 900.00\n")
+  })
+}
+
+test "late gives a plan that's impossible as written just the answer of slack" with scenarios {
+  input = evening_with(`"hard_curfew": "22:00"`)
+  options = each("", "--delay dance=30", "--length dance=10")
+  with_evening(() => {
+    answer = run_command("late - {options}", input: input)
+    expect answer.exit_code == 1 and answer == run_command("slack -", input: input)
+  })
+}
+
+test "late refuses bad input" with scenarios {
+  with_evening(() => {
+    for option in ["--delay", "--length"] {
+      expect late_garden("{option} cake=10") == refused(`no event is named "cake"`)
+      for value in ["dinner", "dinner=-5", "dinner=long", "dinner=10081"] {
+        expect late_garden("{option} {value}")
+          == refused("{option} needs EVENT=MINUTES, from 0 to a week, and not \"{value}\"")
+      }
+
+      expect late_garden("{option} dinner=10080")
+        == refused(`"dinner" ends more than a week after the wedding day begins`)
+    }
   })
 }

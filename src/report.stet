@@ -4,6 +4,7 @@ import printf
 import unicode
 import ./wedding/billing { Charge, Shift }
 import ./wedding/contract { Contract }
+import ./wedding/late { LateDay }
 import ./wedding/outlook { Change, Outlook }
 import ./wedding/plan { Plan }
 import ./wedding/prebooking { Window }
@@ -148,4 +149,8 @@ fn advice(vendor: Str, window: Window) -> Text {
   line(
     "  Prebooking another hour of {vendor} saves {money(window.saving)} at +{window.first_delay}{until} min"
   )
+}
+
+pub fn late_day(late: LateDay) -> Text {
+  day(late.plan, late.quote) + line("As planned: {money(late.planned_total)}")
 }
