@@ -8,8 +8,9 @@ import ./wedding/late { LateDay, Length, Progress }
 import ./wedding/outlook { Impossible, outlook }
 import ./wedding/plan { Plan, Problem }
 import ./wedding/quote { Quote, quote }
+import ./wedding/spare { time_to_spare }
 import ./wedding/timeline { Delay, EventId }
-import ./wedding/units { Minutes }
+import ./wedding/units { Minutes, Time }
 
 // Shows what moving part of a wedding day would cost.
 type Command =
@@ -27,8 +28,10 @@ data SlackOptions {
 }
 
 data LateOptions {
-  delays: List<Text>,   // start an event later than planned
-  lengths: List<Text>,  // make an event longer or shorter
+  delays: List<Text>,    // start an event later than planned
+  lengths: List<Text>,   // make an event longer or shorter
+  now: Time?,            // events that end by this time are over
+  up_to: Minutes = 120,  // the most time to spare to look for
 }
 
 Command is cli.Cli
@@ -36,7 +39,10 @@ BillOptions is cli.Cli { delays as "--delay EVENT=MINUTES" }
 SlackOptions is cli.Cli { event as "--event NAME", up_to as "--up-to MINUTES" }
 
 LateOptions is cli.Cli {
-  delays as "--delay EVENT=MINUTES", lengths as "--length EVENT=MINUTES"
+  delays as "--delay EVENT=MINUTES",
+  lengths as "--length EVENT=MINUTES",
+  now as "--now TIME",
+  up_to as "--up-to MINUTES"
 }
 
 table Exit    | code: u8 {
@@ -115,6 +121,7 @@ fn late(take plan: Plan, options: LateOptions) -> Answer {
   progress = Progress {
     delays: options.delays.map(text => read_delay(plan, text)),
     lengths: options.lengths.map(text => read_length(plan, text)),
+    now: options.now,
   }
 
   day = LateDay.of(plan, progress) catch e {
@@ -127,7 +134,8 @@ fn late(take plan: Plan, options: LateOptions) -> Answer {
     }
   }
 
-  Answer { text: report.late_day(day), exit: exit_for(day.quote) }
+  spare = time_to_spare(day, options.up_to)
+  Answer { text: report.late_day(day, spare, options.up_to), exit: exit_for(day.quote) }
 }
 
 fn run(command: Command) -> Answer {

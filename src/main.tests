@@ -430,10 +430,17 @@ test "late has bill's timeline, with each vendor on the clock from their call ti
     Total: 23,720.00, which is 720.00 over the budget of 23,000.00
     As planned: 21,745.00
 
+    ceremony: 5 min to spare
+    cocktails: 5 min to spare
+    dinner: 5 min to spare
+    first dance: 5 min to spare
+    party: 5 min to spare
+    ride home: 25 min to spare
+
     """
   with_evening(() => {
     (timeline, _) = run_command("bill - --delay ceremony=45", input: garden).stdout.cut_text("\n\n")
-    expect late_garden("--delay ceremony=45")
+    expect late_garden("--delay ceremony=45 --now 16:45")
       == CommandResult { stdout: "{timeline}\n\n{expected}" }
   })
 }
@@ -446,6 +453,7 @@ test "a longer event pushes the rest, and a shorter one doesn't pull them" with 
 
     shorter = rows(late_garden("--length dinner=85"))
     expect shorter.has("dinner 18:00 to 19:25") and shorter.has("first dance 19:50 to 20:00")
+    expect shorter.has("dinner: 15 min to spare")
   })
 }
 
@@ -486,8 +494,43 @@ test "late gives a plan that's impossible as written just the answer of slack" w
   })
 }
 
+test "late lists the time to spare of a day that's on time" with scenarios {
+  expected = """
+    Total: 21,745.00, which is within the budget of 23,000.00
+    As planned: 21,745.00
+
+    portraits: 35 min to spare
+    ride in: 0 min to spare
+    ceremony: 10 min to spare
+    cocktails: 10 min to spare
+    dinner: 0 min to spare
+    first dance: 0 min to spare
+    party: 0 min to spare
+    ride home: 0 min to spare
+
+    """
+  with_evening(() => {
+    expect late_garden("").stdout.ends_with(expected)
+    expect late_garden("--up-to 20").stdout.ends_with(expected.replace("35 min", "at least 20 min"))
+  })
+}
+
+test "late lists no time to spare for an event that's over" with scenarios {
+  with_evening(() => {
+    expect late_garden("--delay ceremony=45 --now 18:34").stdout
+      .contains("21,745.00\n\ncocktails: 5")
+    expect late_garden("--delay ceremony=45 --now 18:35").stdout.contains("21,745.00\n\ndinner: 5")
+    expect not late_garden("--now 00:30+1").stdout.contains("to spare")
+  })
+}
+
 test "late refuses bad input" with scenarios {
   with_evening(() => {
+    for options in ["--now 6:00", "--now 01:00", "--now 24:00", "--now 18:00+7", "--up-to -1"] {
+      answer = late_garden(options)
+      expect answer.exit_code == 2 and answer.stdout == ""
+    }
+
     for option in ["--delay", "--length"] {
       expect late_garden("{option} cake=10") == refused(`no event is named "cake"`)
       for value in ["dinner", "dinner=-5", "dinner=long", "dinner=10081"] {

@@ -9,8 +9,9 @@ import ./wedding/outlook { Change, Outlook }
 import ./wedding/plan { Plan }
 import ./wedding/prebooking { Window }
 import ./wedding/quote { Bill, Breach, Quote }
+import ./wedding/spare { Spare }
 import ./wedding/timeline { Event }
-import ./wedding/units { Money, Span }
+import ./wedding/units { Minutes, Money, Span }
 
 // Names come from the plan's file, and mustn't be able to control the terminal.
 fn line(text: Str) -> Text { printf.replace_control_chars(text) + "\n" }
@@ -108,14 +109,19 @@ fn describe_breach(breach: Breach) -> Text {
 }
 
 pub fn delays(plan: Plan, event: Event, outlook: Outlook) -> Text {
-  bound = if outlook.free_slack == outlook.up_to { "at least " } else { "" }
-  var text = line("{event.name} at {event.earliest}: {bound}{outlook.free_slack} min of free slack")
+  free = free_minutes(outlook.free_slack, outlook.up_to)
+  var text = line("{event.name} at {event.earliest}: {free} of free slack")
   text += jump_table(plan, outlook)
   for at, booking in plan.bookings {
     for window in outlook.prebooking[at] { text += advice(booking.contract.vendor, window) }
   }
 
   text
+}
+
+// There may be more than the most that was tried.
+fn free_minutes(minutes: Int, up_to: Minutes) -> Text {
+  if minutes == up_to { "at least {minutes} min" } else { "{minutes} min" }
 }
 
 // The empty first column indents the table.
@@ -151,6 +157,14 @@ fn advice(vendor: Str, window: Window) -> Text {
   )
 }
 
-pub fn late_day(late: LateDay) -> Text {
-  day(late.plan, late.quote) + line("As planned: {money(late.planned_total)}")
+pub fn late_day(late: LateDay, spare: [Spare], up_to: Minutes) -> Text {
+  var text = day(late.plan, late.quote) + line("As planned: {money(late.planned_total)}")
+  if not spare.is_empty() { text += "\n" }
+  for free in spare {
+    text += line(
+      "{late.plan.events[free.event].name}: {free_minutes(free.minutes, up_to)} to spare"
+    )
+  }
+
+  text
 }

@@ -54,6 +54,38 @@ pub fn LateDay.of(take plan: Plan, take progress: Progress) -> LateDay fails Pro
   LateDay { plan, progress, minutes, quote: priced, planned_total }
 }
 
+pub fn LateDay.is_over(self, event: EventId) -> Bool {
+  @progress.now is some(now) and @quote.times[event].end <= now.minute
+}
+
+// The events that aren't over, by planned start and then by name.
+pub fn LateDay.events_left(self) -> List<EventId> {
+  ids: List<EventId> = List.filled_by(@plan.events.size, id => id)
+  ids
+    .filter(id => not @is_over(id))
+    .sorted_by(id => (@plan.events[id].earliest.minute, @plan.events[id].name[..]))
+}
+
+// The total if the events lasted for these `minutes`, or none if the day would be impossible.
+internal fn LateDay.total_with(self, minutes: [Size]) -> Money? {
+  if late_quote(@plan, @progress.delays, minutes).outcome is :possible(bill) {
+    bill.total
+  } else {
+    none
+  }
+}
+
+// Whether the day would be possible with these `minutes`, and cost no more than `limit`.
+internal fn LateDay.costs_at_most(self, limit: Money, minutes: [Size]) -> Bool {
+  @total_with(minutes) is some(total) and total <= limit
+}
+
+internal fn with_length(minutes: [Size], event: EventId, length: Size) -> List<Size> {
+  var changed = copy minutes
+  changed[event] = length
+  changed
+}
+
 fn replace_lengths(plan: Plan, lengths: [Length]) -> List<Size> {
   var minutes: List<Size> = plan.events.map(event => event.minutes)
   for length in lengths { minutes[length.event] = length.minutes }
@@ -61,7 +93,7 @@ fn replace_lengths(plan: Plan, lengths: [Length]) -> List<Size> {
 }
 
 // Works out the day with these delays, if its events last for these `minutes`.
-internal fn late_quote(plan: Plan, delays: [Delay], minutes: [Size]) -> Quote {
+fn late_quote(plan: Plan, delays: [Delay], minutes: [Size]) -> Quote {
   times = schedule_with(plan.events, minutes, delays)
   breaches = find_breaches(plan, times)
   if not breaches.is_empty() { return Quote { times, outcome: :impossible(breaches) } }

@@ -7,8 +7,9 @@ import ./model { Day, by_name, day_of, duties_of, expect_same_day, id_of, is_on_
 import ./model { model_day, random_delays, random_draft, settle }
 import ./outlook { Impossible }
 import ./plan { Draft, Plan, Problem }
+import ./spare { time_to_spare }
 import ./timeline { Delay }
-import ./units { Time }
+import ./units { Money, Time }
 
 // A wedding and what has happened to it. Each delay or length is an event's name and some minutes.
 pub data Story { draft: Draft, delays: List<(Text, Int)>, lengths: List<(Text, Int)>, now: Int? }
@@ -38,6 +39,40 @@ pub fn Story.day(self) -> Day {
 }
 
 pub fn Story.is_too_late(self) -> Bool { @times().any((_, time) => time.1 > 7 * 24 * 60) }
+
+fn Story.with_length(self, name: Str, minutes: Int) -> Story {
+  var changed = copy self
+  changed.lengths.push((name, minutes))
+  changed
+}
+
+fn Story.costs_at_most(self, limit: Money) -> Bool {
+  @day().total() is some(total) and total <= limit
+}
+
+fn Story.events_left(self) -> List<Text> {
+  planned = settle(@draft, [])
+  left: List<Text> = @times()
+    .filter_map((name, (_, end)) => if @now is some(now) and end <= now { none } else { name })
+  left.sorted().sorted_by(name => planned[name].0)
+}
+
+// Each event's name, and how many minutes it has to spare.
+pub fn Story.time_to_spare(self, up_to: Int) -> List<(Text, Int)> {
+  total = @day().total() else return []
+  times = @times()
+  @events_left().map(name => {
+    minutes = times[name].1 - times[name].0
+    var free = 0
+    while free < up_to and @with_length(name, minutes + free + 1).costs_at_most(total) { free += 1 }
+    (name, free)
+  })
+}
+
+// Whether `late` gives more than a refusal, or the answer of `slack`.
+pub fn Story.has_late_day(self) -> Bool {
+  not @is_too_late() and model_day(@draft, []).total() is not none
+}
 
 // An event may be given two lengths.
 pub fn random_story(seed: u64) -> Story {
@@ -93,4 +128,14 @@ test "with no delay or length, a late day is the day that was planned" (seed: u6
   if planned.total() is none { return }
   day = story.late_day()
   expect_same_day(day.plan, day.quote, planned)
+}
+
+test "time to spare matches the model" (seed: u64) {
+  set_time_limit(120s)
+  story = random_story(seed)
+  if not story.has_late_day() { return }
+  day = story.late_day()
+  expect time_to_spare(day, 60)
+      .map(spare => (day.plan.events[spare.event].name, Int(spare.minutes)))
+    == story.time_to_spare(60)
 }
