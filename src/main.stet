@@ -4,6 +4,7 @@ import cli
 import io
 import system
 import ./report
+import ./wedding/cuts { advise_cuts }
 import ./wedding/late { LateDay, Length, Progress }
 import ./wedding/outlook { Impossible, outlook }
 import ./wedding/plan { Plan, Problem }
@@ -16,7 +17,7 @@ import ./wedding/units { Minutes, Time }
 type Command =
   | bill(plan: cli.FileOrDash, BillOptions)  // show the timeline, and each vendor's spans and cost
   | slack(plan: cli.FileOrDash, SlackOptions)  // show what a delay to each event would cost
-  | late(plan: cli.FileOrDash, LateOptions)  // price a day that's running late
+  | late(plan: cli.FileOrDash, LateOptions)  // price a late day, and say what to cut
 
 data BillOptions {
   delays: List<Text>,  // start an event later than planned
@@ -134,8 +135,10 @@ fn late(take plan: Plan, options: LateOptions) -> Answer {
     }
   }
 
-  spare = time_to_spare(day, options.up_to)
-  Answer { text: report.late_day(day, spare, options.up_to), exit: exit_for(day.quote) }
+  text = report.late_day(day, time_to_spare(day, options.up_to), options.up_to)
+    + "\n"
+    + report.cuts(day, advise_cuts(day))
+  Answer { text, exit: exit_for(day.quote) }
 }
 
 fn run(command: Command) -> Answer {

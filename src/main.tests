@@ -162,8 +162,9 @@ test "a name in a plan can't control the terminal" with scenarios {
     .replace("dinner", `\u001b[2Jdinner`)
     .replace("venue", `\u001b[2Jvenue`)
     .replace("5000", `5000, "prebook_hour_price": 450`)
+    .replace(`"minutes": 120`, `"minutes": 120, "shortest_minutes": 60`)
   with_evening(() => {
-    for command in ["bill -", "bill - --delay dance=61", "slack -", "late -"] {
+    for command in ["bill -", "bill - --delay dance=61", "slack -", "late - --delay drinks=30"] {
       printed = run_command(command, input: input).stdout
       expect printed.contains("[2Jdinner") and printed.contains("[2Jvenue")
       expect not printed.bytes.has(0x1b)
@@ -437,6 +438,10 @@ test "late has bill's timeline, with each vendor on the clock from their call ti
     party: 5 min to spare
     ride home: 25 min to spare
 
+    Cut cocktails by 20 min, to 40
+    Cut dinner by 15 min, to 85
+    With these cuts: 21,745.00
+
     """
   with_evening(() => {
     (timeline, _) = run_command("bill - --delay ceremony=45", input: garden).stdout.cut_text("\n\n")
@@ -508,6 +513,8 @@ test "late lists the time to spare of a day that's on time" with scenarios {
     party: 0 min to spare
     ride home: 0 min to spare
 
+    No cuts are advised
+
     """
   with_evening(() => {
     expect late_garden("").stdout.ends_with(expected)
@@ -520,7 +527,8 @@ test "late lists no time to spare for an event that's over" with scenarios {
     expect late_garden("--delay ceremony=45 --now 18:34").stdout
       .contains("21,745.00\n\ncocktails: 5")
     expect late_garden("--delay ceremony=45 --now 18:35").stdout.contains("21,745.00\n\ndinner: 5")
-    expect not late_garden("--now 00:30+1").stdout.contains("to spare")
+    expect late_garden("--now 00:30+1").stdout
+      .ends_with("\nAs planned: 21,745.00\n\nNo cuts are advised\n")
   })
 }
 
@@ -541,5 +549,69 @@ test "late refuses bad input" with scenarios {
       expect late_garden("{option} dinner=10080")
         == refused(`"dinner" ends more than a week after the wedding day begins`)
     }
+  })
+}
+
+test "the advised lengths, given back, make the advised total" with scenarios {
+  with_evening(() => {
+    answer = late_garden("--delay ceremony=45 --now 16:45 --length cocktails=40 --length dinner=85")
+    expect answer.exit_code == 0 and answer.stdout.contains("\nTotal: 21,745.00,")
+    expect answer.stdout.ends_with(" to spare\n\nNo cuts are advised\n")
+  })
+}
+
+test "late doesn't cut into the past, or cut an event that was given a length" with scenarios {
+  (options, cuts, total) = each(
+    (
+      "--delay ceremony=45 --now 18:25",
+      "Cut cocktails by 10 min, to 50\nCut dinner by 15 min, to 85\nCut party by 10 min, to 150",
+      "21,745.00",
+    ),
+    (
+      "--delay ceremony=45 --now 18:35",
+      "Cut dinner by 15 min, to 85\nCut party by 20 min, to 140",
+      "21,970.00",
+    ),
+    ("--length dinner=130 --now 19:00", "Cut party by 30 min, to 130", "22,150.00"),
+  )
+
+  with_evening(() => {
+    answer = late_garden(options)
+    expect answer.exit_code == 0
+    expect answer.stdout.ends_with(" to spare\n\n{cuts}\nWith these cuts: {total}\n")
+  })
+}
+
+test "an impossible day has no time to spare, and exits with 1 though cuts save it" with scenarios {
+  expected = """
+    Impossible, whatever the budget:
+      ride home ends at 00:35+1, past the hard curfew of 00:30+1
+      venue finishes at 00:30+1, past the hard curfew of 00:15+1
+    As planned: 21,745.00
+
+    Cut cocktails by 20 min, to 40
+    Cut dinner by 15 min, to 85
+    Cut party by 35 min, to 125
+    With these cuts: 22,210.00
+
+    """
+  with_evening(() => {
+    answer = late_garden("--delay ceremony=90")
+    expect answer.exit_code == 1 and answer.stdout.ends_with(expected)
+  })
+}
+
+test "late says when even every cut isn't enough" with scenarios {
+  every_cut = """
+    Cut cocktails by 20 min, to 40
+    Cut dinner by 15 min, to 85
+    Cut party by 40 min, to 120
+    With these cuts: 25,040.00
+    """
+  (delay, advice) = each((150, every_cut), (151, "No cuts can make the day possible"))
+  with_evening(() => {
+    answer = late_garden("--delay ceremony={delay}")
+    expect answer.exit_code == 1
+      and answer.stdout.ends_with("\nAs planned: 21,745.00\n\n{advice}\n")
   })
 }

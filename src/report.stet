@@ -4,7 +4,8 @@ import printf
 import unicode
 import ./wedding/billing { Charge, Shift }
 import ./wedding/contract { Contract }
-import ./wedding/late { LateDay }
+import ./wedding/cuts { Advice }
+import ./wedding/late { LateDay, Length }
 import ./wedding/outlook { Change, Outlook }
 import ./wedding/plan { Plan }
 import ./wedding/prebooking { Window }
@@ -167,4 +168,18 @@ pub fn late_day(late: LateDay, spare: [Spare], up_to: Minutes) -> Text {
   }
 
   text
+}
+
+pub fn cuts(late: LateDay, advised: Advice) -> Text {
+  match advised {
+    :no_cuts => line("No cuts are advised")
+    :cannot_be_saved => line("No cuts can make the day possible")
+    :cuts(lengths, with_cuts) => lengths.map(cut => describe_cut(late, cut)).join("")
+      + line("With these cuts: {money(with_cuts)}")
+  }
+}
+
+fn describe_cut(late: LateDay, cut: Length) -> Text {
+  lost = late.minutes[cut.event] - cut.minutes
+  line("Cut {late.plan.events[cut.event].name} by {lost} min, to {cut.minutes}")
 }
