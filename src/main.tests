@@ -2,6 +2,7 @@
 
 import json
 import server/scenarios { CommandResult, run_command, write_file }
+import ./wedding/late_model { random_story }
 import ./wedding/model { model_day, random_delays, random_draft }
 import ./wedding/units { Time }
 
@@ -613,5 +614,48 @@ test "late says when even every cut isn't enough" with scenarios {
     answer = late_garden("--delay ceremony={delay}")
     expect answer.exit_code == 1
       and answer.stdout.ends_with("\nAs planned: 21,745.00\n\n{advice}\n")
+  })
+}
+
+test "late prints the model's total, time to spare and cuts" (seed: u64) with scenarios {
+  set_time_limit(120s)
+  story = random_story(seed)
+  var command = "late - --up-to 30"
+  for (name, minutes) in story.delays { command += " --delay {name}={minutes}" }
+  for (name, minutes) in story.lengths { command += " --length {name}={minutes}" }
+  if story.now is some(minute) { command += " --now {Time { minute }}" }
+  with_evening(() => {
+    answer = run_command(command, input: json.encode(story.draft))
+    if not story.has_late_day() {
+      expect answer.exit_code == if story.is_too_late() { 2 } else { 1 }
+      expect not answer.stdout.contains("As planned")
+      return
+    }
+
+    if story.day().total() is some(total) {
+      expect answer.exit_code == 0
+        and answer.stdout.contains("\nTotal: {total.text().with_commas()}")
+    } else {
+      expect answer.exit_code == 1 and not answer.stdout.contains("Total")
+    }
+
+    expect rows(answer).filter(row => row.ends_with("to spare")) == story.time_to_spare(30).map(
+      ((name, free)) => "{name}: {if free == 30 { "at least " } else { "" }}{free} min to spare"
+    )
+
+    (cuts, total) = story.cuts() else {
+      expect answer.stdout.ends_with("\n\nNo cuts can make the day possible\n")
+      return
+    }
+
+    printed = rows(answer).filter(row => row.starts_with("Cut ")).map(row => row.words().list())
+    expect printed.map(words => "{words[1]} {words[6]}") == cuts.map(((name, to)) => "{name} {to}")
+    last = if cuts.is_empty() {
+      "No cuts are advised"
+    } else {
+      "With these cuts: {total.text().with_commas()}"
+    }
+
+    expect answer.stdout.ends_with("\n{last}\n")
   })
 }

@@ -2,6 +2,7 @@
 
 import random
 import ./contract { Contract }
+import ./cuts { advise_cuts }
 import ./late { LateDay, Length, Progress }
 import ./model { Day, by_name, day_of, duties_of, expect_same_day, id_of, is_on_clock }
 import ./model { model_day, random_delays, random_draft, settle }
@@ -69,6 +70,47 @@ pub fn Story.time_to_spare(self, up_to: Int) -> List<(Text, Int)> {
   })
 }
 
+// Cuts every event that may be, as far as it may be. A cut moves other events, so this repeats
+// until their ends have settled.
+fn Story.at_shortest(self, left: [Text]) -> Story {
+  var cut = copy self
+  for _ in @draft.events {
+    times = cut.times()
+    cut.lengths = @lengths
+    for event in @draft.events {
+      var minutes: Int = event.shortest_minutes else continue
+      if not left.has(event.name) or @lengths.any(given => given.0 == event.name) { continue }
+      while @now is some(now) and times[event.name].0 + minutes < now { minutes += 1 }
+      cut.lengths.push((event.name, minutes))
+    }
+  }
+
+  cut
+}
+
+// The lengths to cut events to, and the total with them. It's none if no cuts can save the day.
+pub fn Story.cuts(self) -> (List<(Text, Int)>, Money)? {
+  left = @events_left()
+  planned = model_day(@draft, []).total() else panic("the plan is possible")
+  goal = max(planned, try @at_shortest(left).day().total())
+  var decided = copy self, cuts = List<(Text, Int)>()
+  if not @costs_at_most(goal) {
+    uncut = @times()
+    for name in reverse left {
+      full = uncut[name].1 - uncut[name].0
+      var minutes = full
+      while not decided.with_length(name, minutes).at_shortest(left).costs_at_most(goal) {
+        minutes -= 1
+      }
+
+      decided.lengths.push((name, minutes))
+      if minutes < full { cuts.insert(0, (name, minutes)) }
+    }
+  }
+
+  (cuts, decided.day().total() else panic("the goal is a possible day"))
+}
+
 // Whether `late` gives more than a refusal, or the answer of `slack`.
 pub fn Story.has_late_day(self) -> Bool {
   not @is_too_late() and model_day(@draft, []).total() is not none
@@ -76,8 +118,11 @@ pub fn Story.has_late_day(self) -> Bool {
 
 // An event may be given two lengths.
 pub fn random_story(seed: u64) -> Story {
-  draft = random_draft(seed)
-  var rng = random.new(seed +% 1)
+  var draft = random_draft(seed), rng = random.new(seed +% 1)
+  for edit event in draft.events {
+    if rng.below(5) > 0 { event.shortest_minutes = rng.below(event.minutes + 1) }
+  }
+
   lengths = List.filled_by(
     rng.below(3),
     _ => (draft.events[rng.below(draft.events.size)].name, rng.below(90)),
@@ -138,4 +183,42 @@ test "time to spare matches the model" (seed: u64) {
   expect time_to_spare(day, 60)
       .map(spare => (day.plan.events[spare.event].name, Int(spare.minutes)))
     == story.time_to_spare(60)
+}
+
+// Few random stories call for cuts, so each test tries several.
+fn late_stories(seed: u64) -> List<Story> {
+  List.filled_by(8, at => random_story(seed +% u64(2 * at))).filter(story => story.has_late_day())
+}
+
+test "the cuts match the model" (seed: u64) {
+  set_time_limit(120s)
+  for story in late_stories(seed) {
+    day = story.late_day()
+    match advise_cuts(day) {
+      :cannot_be_saved => expect story.cuts() is none
+      :no_cuts => expect story.cuts() is some((cuts, _)) and cuts.is_empty()
+      :cuts(lengths, total) => {
+        named = lengths.map(cut => (day.plan.events[cut.event].name, Int(cut.minutes)))
+        expect not named.is_empty() and story.cuts() == (named, total)
+      }
+    }
+  }
+}
+
+test "the advised lengths, given back, make the advised total and leave the past alone" (
+  seed: u64,
+) {
+  for story in late_stories(seed) {
+    day = story.late_day()
+    :cuts(lengths, total) = advise_cuts(day) else continue
+    after =
+      LateDay.of(day.plan, Progress { ..day.progress, lengths: day.progress.lengths + lengths })
+    expect after.quote.outcome is :possible(bill) and bill.total == total
+    if day.quote.outcome is :possible(uncut) { expect total < uncut.total }
+    now = story.now else continue
+    for id, was in day.quote.times {
+      time = after.quote.times[id]
+      expect min(time.start, now) == min(was.start, now) and min(time.end, now) == min(was.end, now)
+    }
+  }
 }
