@@ -24,6 +24,16 @@ awk 'BEGIN {
 "$PROGRAM" bill dearest.json --delay b=10080 > out
 grep -qx 'Total: 81,640,000,000,000,000.00' out
 
+# A late day has to end within the week, so this is as dear as one can be.
+"$PROGRAM" late dearest.json --delay a=10080 --up-to 10080 --now 00:00+0 > out
+grep -qx 'As planned: 61,480,000,000,000,000.00' out
+grep -qx 'a: 0 min to spare' out
+
+# This one is refused before it's priced.
+code=0
+"$PROGRAM" late dearest.json --delay b=10080 2> err || code=$?
+[ "$code" = 2 ]
+
 # A chain of 200 events of 5 minutes. Each of 40 vendors works five, and has 10 minutes to spare.
 awk 'BEGIN {
   print "{\"events\": [{\"name\": \"e0\", \"at\": \"08:00\", \"minutes\": 5}"
@@ -43,3 +53,11 @@ awk 'BEGIN {
 "$PROGRAM" slack long.json > out
 [ "$(grep -c ': at least 120 min of free slack' out)" = 40 ]
 [ "$(grep -c ': 10 min of free slack' out)" = 160 ]
+
+# Half an hour late, each vendor is 20 minutes into two blocks. The first five events make that up.
+sed 's/"minutes": 5/&, "shortest_minutes": 1/' long.json > cuttable.json
+"$PROGRAM" late cuttable.json --delay e0=30 > out
+[ "$(grep -c ': 10 min to spare' out)" = 200 ]
+[ "$(grep -c '^Cut e[0-4] by 4 min, to 1$' out)" = 5 ]
+[ "$(grep -c '^Cut ' out)" = 5 ]
+grep -qx 'With these cuts: 4,000.00' out

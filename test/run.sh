@@ -38,6 +38,12 @@ expect_text out 'Impossible'
 expect_exit 0 "$PROGRAM" slack plan.json
 expect_text out 'dance at 20:00: 20 min of free slack'
 
+expect_exit 0 "$PROGRAM" late plan.json --delay dance=5 --now 21:00
+expect_text out 'dance: 15 min to spare'
+
+expect_exit 1 "$PROGRAM" late plan.json --length dance=241
+expect_text out 'No cuts can make the day possible'
+
 expect_exit 2 "$PROGRAM" bill missing
 expect_text err 'no such file or folder'
 
