@@ -175,7 +175,7 @@ pub proof fn nights_off_cost_nothing(contract: Contract, event_times: [Span], ex
 }
 
 // The continuous spans of a vendor whose events happen at `event_times`.
-internal fn spans_of(contract: Contract, event_times: [Span]) -> List<Span> {
+internal inline fn spans_of(contract: Contract, event_times: [Span]) -> List<Span> {
   claim are_spans_of(result, contract, event_times)
 
   duties = event_times.map(time => Span {

@@ -52,10 +52,17 @@ pub fn schedule(events: [Event], delays: [Delay]) -> List<Span> {
 
   claim is_schedule(result, events, delays)
 
-  schedule_with(events, events.map(event => event.minutes), delays)
+  var times = List<Span>()
+  for id, event in events {
+    start = first_start(event, id, delays, times)
+    times.push(Span { start, end: start + event.minutes })
+  }
+
+  times
 }
 
 // Returns when each event happens, if they last for these `minutes` in place of their own.
+// `schedule` doesn't call this, since making the list for every delay slows an outlook down.
 internal fn schedule_with(events: [Event], minutes: [Size], delays: [Delay]) -> List<Span> {
   require minutes.size == events.size
 
