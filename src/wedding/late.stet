@@ -7,8 +7,10 @@ import ./billing { Invoice, invoice }
 import ./call_times { held_times }
 import ./outlook { Impossible }
 import ./plan { Booking, Plan, Problem }
-import ./quote { Bill, Quote, event_times, find_breaches, quote }
-import ./timeline { Delay, EventId, schedule_with }
+import ./quote {
+  Bill, Quote, are_the_breaches, event_times, find_breaches, keeps_every_curfew, quote,
+}
+import ./timeline { Delay, EventId, is_schedule_with, schedule_with }
 import ./units { Minutes, Money, Span, Time, minutes_per_week }
 
 // What has happened so far.
@@ -30,12 +32,35 @@ pub type LateDay {
   pub readonly quote: Quote,
   pub readonly planned_total: Money,
 }
+  claim are_lengths_of(@minutes, @plan, @progress.lengths)
+  claim @quote == late_quote(@plan, @progress.delays, @minutes)
+  claim quote(@plan, []).outcome is :possible(planned) and planned.total == @planned_total
+
+// Whether each event has the last length that it was given, or else its own.
+pub spec fn are_lengths_of(minutes: [Size], plan: Plan, lengths: [Length]) -> Bool {
+  minutes.size == plan.events.size and every id, event in plan.events {
+    minutes[id] == (lengths.last_where(length => length.event == id)?.minutes else event.minutes)
+  }
+}
+
+pub spec fn ends_after_week(plan: Plan, progress: Progress) -> Bool {
+  times = schedule_with(plan.events, replace_lengths(plan, progress.lengths), progress.delays)
+  any time in times { time.end > 7 * 24 * 60 }
+}
 
 // Fails with `:too_late` if the day would end beyond a plan's limit of a week, or else with
 // `Impossible` if the plan passes a hard curfew as it's written.
 pub fn LateDay.of(take plan: Plan, take progress: Progress) -> LateDay fails Problem | Impossible {
   require every delay in progress.delays { delay.event < plan.events.size }
   require every length in progress.lengths { length.event < plan.events.size }
+
+  claim if ends_after_week(old plan, old progress) {
+    fails Problem.too_late(_)
+  } else if quote(old plan, []).outcome is :impossible(listed) {
+    fails Impossible { breaches } and breaches == listed
+  } else {
+    succeeds and result.plan == old plan and result.progress == old progress
+  }
 
   minutes = replace_lengths(plan, progress.lengths)
 
@@ -87,6 +112,8 @@ internal fn with_length(minutes: [Size], event: EventId, length: Size) -> List<S
 }
 
 fn replace_lengths(plan: Plan, lengths: [Length]) -> List<Size> {
+  claim are_lengths_of(result, plan, lengths)
+
   var minutes: List<Size> = plan.events.map(event => event.minutes)
   for length in lengths { minutes[length.event] = length.minutes }
   minutes
@@ -94,6 +121,28 @@ fn replace_lengths(plan: Plan, lengths: [Length]) -> List<Size> {
 
 // Works out the day with these delays, if its events last for these `minutes`.
 fn late_quote(plan: Plan, delays: [Delay], minutes: [Size]) -> Quote {
+  claim is_schedule_with(result.times, plan.events, minutes, delays)
+
+  // It has a price exactly when it keeps every hard curfew.
+  claim (result.outcome is :possible(_)) == keeps_every_curfew(plan, result.times)
+  claim if result.outcome is :impossible(listed) { are_the_breaches(listed, plan, result.times) }
+
+  // Each vendor has one invoice by the usual rules, for the time from their calls.
+  claim if result.outcome is :possible(priced) {
+    priced.invoices.size == plan.bookings.size and every at, booking in plan.bookings {
+      planned = booking.events.map(id => planned_times(plan)[id])
+      actual = booking.events.map(id => result.times[id])
+      priced.invoices[at]
+        == invoice(booking.contract, held_times(booking.contract, planned, actual))
+    }
+  }
+
+  claim if result.outcome is :possible(priced) {
+    priced.total == priced.invoices.sum(
+      each => each.base + each.overtime + each.late_night + each.meal_breaks + each.curfew_fees
+    )
+  }
+
   times = schedule_with(plan.events, minutes, delays)
   breaches = find_breaches(plan, times)
   if not breaches.is_empty() { return Quote { times, outcome: :impossible(breaches) } }
@@ -106,6 +155,8 @@ fn late_quote(plan: Plan, delays: [Delay], minutes: [Size]) -> Quote {
 }
 
 fn planned_times(plan: Plan) -> List<Span> {
+  claim result == quote(plan, []).times
+
   plan.events.map(event => Span {
     start: event.earliest.minute,
     end: event.earliest.minute + event.minutes,

@@ -61,6 +61,25 @@ pub spec fn Breach.is_of_vendor(self, booking: Booking, times: [Span]) -> Bool {
     and @end.minute > @curfew.minute
 }
 
+// Whether every event and vendor that passes a hard curfew is listed, and no other.
+pub spec fn are_the_breaches(listed: [Breach], plan: Plan, times: [Span]) -> Bool {
+  has_each_event = every id, time in times {
+    is_in_time(time.end, plan.hard_curfew)
+      or any breach in listed { breach.is_of_event(plan, plan.events[id].name, time) }
+  }
+
+  has_each_vendor = every booking in plan.bookings {
+    leaves_in_time(booking, times) or any breach in listed { breach.is_of_vendor(booking, times) }
+  }
+
+  has_no_other = every breach in listed {
+    (any id, time in times { breach.is_of_event(plan, plan.events[id].name, time) })
+      or any booking in plan.bookings { breach.is_of_vendor(booking, times) }
+  }
+
+  has_each_event and has_each_vendor and has_no_other
+}
+
 // Works out the day with these delays, each counted from its event's planned start.
 pub fn quote(plan: Plan, delays: [Delay]) -> Quote {
   require every delay in delays { delay.event < plan.events.size }
@@ -163,6 +182,9 @@ internal fn event_times(booking: Booking, times: [Span]) -> List<Span> {
 
 internal fn find_breaches(plan: Plan, times: [Span]) -> List<Breach> {
   proved require times.size == plan.events.size
+
+  claim result.is_empty() == keeps_every_curfew(plan, times)
+  claim are_the_breaches(result, plan, times)
 
   late_events(plan, times) + plan.bookings.filter_map(booking => late_vendor(booking, times))
 }

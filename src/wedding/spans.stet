@@ -11,6 +11,18 @@ pub spec fn are_separate(spans: [Span], release_gap: PositiveMinutes?) -> Bool {
   every at in 1..spans.size { is_released(spans[at - 1].end, spans[at].start, release_gap) }
 }
 
+pub proof fn separate_spans_are_in_order(spans: [Span], release_gap: PositiveMinutes?) {
+  require are_separate(spans, release_gap)
+
+  claim every at, later in spans {
+    every earlier in spans[..at] { is_released(earlier.end, later.start, release_gap) }
+  }
+
+  if spans.size > 0 {
+    separate_spans_are_in_order(spans[..spans.size - 1], release_gap)
+  }
+}
+
 pub spec fn covers(spans: [Span], duty: Span) -> Bool {
   any span in spans { span.start <= duty.start and duty.end <= span.end }
 }

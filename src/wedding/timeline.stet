@@ -46,6 +46,20 @@ pub spec fn is_schedule(times: [Span], events: [Event], delays: [Delay]) -> Bool
   }
 }
 
+// As `is_schedule`, for events that last for these `minutes` in place of their own.
+pub spec fn is_schedule_with(
+  times: [Span],
+  events: [Event],
+  minutes: [Size],
+  delays: [Delay],
+) -> Bool {
+  times.size == events.size and minutes.size == events.size and every id, event in events {
+    times[id].end == times[id].start + minutes[id]
+      and may_start(event, id, delays, times[..id], times[id].start)
+      and not may_start(event, id, delays, times[..id], times[id].start - 1)
+  }
+}
+
 // Returns when each event happens.
 pub fn schedule(events: [Event], delays: [Delay]) -> List<Span> {
   require is_in_link_order(events)
@@ -65,6 +79,8 @@ pub fn schedule(events: [Event], delays: [Delay]) -> List<Span> {
 // `schedule` doesn't call this, since making the list for every delay slows an outlook down.
 internal fn schedule_with(events: [Event], minutes: [Size], delays: [Delay]) -> List<Span> {
   require minutes.size == events.size
+
+  claim is_schedule_with(result, events, minutes, delays)
 
   var times = List<Span>()
   for id, event in events {
