@@ -4,13 +4,13 @@
 pub module
 
 import ./billing { Invoice, invoice }
-import ./call_times { held_times }
+import ./call_times { held_times, on_time_costs_as_planned }
 import ./outlook { Impossible }
 import ./plan { Booking, Plan, Problem }
 import ./quote {
   Bill, Quote, are_the_breaches, event_times, find_breaches, keeps_every_curfew, quote,
 }
-import ./timeline { Delay, EventId, is_schedule_with, schedule_with }
+import ./timeline { Delay, EventId, is_schedule_with, none_starts_later, schedule_with }
 import ./units { Minutes, Money, Span, Time, minutes_per_week }
 
 // What has happened so far.
@@ -33,8 +33,10 @@ pub type LateDay {
   pub readonly planned_total: Money,
 }
   claim are_lengths_of(@minutes, @plan, @progress.lengths)
+  claim late_quote(@plan, @progress.delays, @minutes) returns _
   claim @quote == late_quote(@plan, @progress.delays, @minutes)
-  claim quote(@plan, []).outcome is :possible(planned) and planned.total == @planned_total
+  claim quote(@plan, []) returns _
+  claim quote(@plan, []).outcome is :possible(bill) and bill.total == @planned_total
 
 // Whether each event has the last length that it was given, or else its own.
 pub spec fn are_lengths_of(minutes: [Size], plan: Plan, lengths: [Length]) -> Bool {
@@ -77,6 +79,43 @@ pub fn LateDay.of(take plan: Plan, take progress: Progress) -> LateDay fails Pro
 
   priced = late_quote(plan, progress.delays, minutes)
   LateDay { plan, progress, minutes, quote: priced, planned_total }
+}
+
+// With no delay or length, a late day has the plan's own times and bill.
+pub proof fn on_time_day_has_plans_bill(day: LateDay) {
+  require day.progress.delays.is_empty() and day.progress.lengths.is_empty()
+
+  claim day.quote.times == quote(day.plan, []).times
+  claim quote(day.plan, []).outcome is :possible(planned)
+    and day.quote.outcome is :possible(late)
+    and late.invoices == planned.invoices
+    and late.total == planned.total
+
+  planned = quote(day.plan, [])
+  none_starts_later(
+    day.plan.events,
+    day.minutes,
+    day.minutes,
+    [],
+    day.quote.times,
+    planned.times,
+    day.minutes.size,
+  )
+  none_starts_later(
+    day.plan.events,
+    day.minutes,
+    day.minutes,
+    [],
+    planned.times,
+    day.quote.times,
+    day.minutes.size,
+  )
+  prove day.quote.times == planned.times
+  if planned.outcome is :possible(usual) and day.quote.outcome is :possible(late) {
+    prove every at, booking in day.plan.bookings { late.invoices[at] == usual.invoices[at] } by {
+      on_time_costs_as_planned(booking.contract, booking.events.map(id => planned.times[id]))
+    }
+  }
 }
 
 pub fn LateDay.is_over(self, event: EventId) -> Bool {

@@ -103,3 +103,27 @@ fn first_start(event: Event, id: EventId, delays: [Delay], times: [Span]) -> Int
   for link in event.after { start = max(start, times[link.event].end + link.gap) }
   start
 }
+
+// Shorter lengths put none of the first `count` events back.
+internal proof fn none_starts_later(
+  events: [Event],
+  shorter: [Size],
+  longer: [Size],
+  delays: [Delay],
+  early: [Span],
+  late: [Span],
+  count: Int,
+) {
+  require is_schedule_with(early, events, shorter, delays)
+    and is_schedule_with(late, events, longer, delays)
+  require every id, minutes in shorter { minutes <= longer[id] }
+  require 0 <= count <= events.size
+
+  claim every id in 0..count { early[id].start <= late[id].start }
+
+  if count > 0 {
+    last = count - 1
+    none_starts_later(events, shorter, longer, delays, early, late, last)
+    prove may_start(events[last], last, delays, early[..last], late[last].start)
+  }
+}
