@@ -118,12 +118,24 @@ pub proof fn on_time_day_has_plans_bill(day: LateDay) {
   }
 }
 
+// Whether this is the same day as `before`, but for some more lengths that were given.
+pub spec fn LateDay.adds_lengths(self, before: LateDay, lengths: [Length]) -> Bool {
+  @plan == before.plan
+    and @progress.delays == before.progress.delays
+    and @progress.lengths == before.progress.lengths + lengths
+}
+
 pub fn LateDay.is_over(self, event: EventId) -> Bool {
   @progress.now is some(now) and @quote.times[event].end <= now.minute
 }
 
 // The events that aren't over, by planned start and then by name.
 pub fn LateDay.events_left(self) -> List<EventId> {
+  claim every id in result { id < @plan.events.size }
+  claim every id, time in @quote.times {
+    result.has(id) == if @progress.now is some(now) { time.end > now.minute } else { true }
+  }
+
   ids: List<EventId> = List.filled_by(@plan.events.size, id => id)
   ids
     .filter(id => not @is_over(id))
@@ -132,6 +144,11 @@ pub fn LateDay.events_left(self) -> List<EventId> {
 
 // The total if the events lasted for these `minutes`, or none if the day would be impossible.
 internal fn LateDay.total_with(self, minutes: [Size]) -> Money? {
+  claim match late_quote(@plan, @progress.delays, minutes).outcome {
+    :possible(bill) => result == bill.total
+    :impossible(_) => result is none
+  }
+
   if late_quote(@plan, @progress.delays, minutes).outcome is :possible(bill) {
     bill.total
   } else {

@@ -5,22 +5,85 @@
 
 pub module
 
-import ./late { LateDay, with_length }
+import ./late { LateDay, Length, with_length }
 import ./timeline { EventId }
 import ./units { Minutes, Money }
 
 // If `minutes` is the most that was tried, there may be more.
 pub data Spare { event: EventId, minutes: Minutes }
 
+// Whether an event can run `extra` minutes longer, with no higher total and no hard curfew passed.
+pub spec fn can_run_longer(day: LateDay, event: EventId, extra: Minutes) -> Bool {
+  event < day.minutes.size
+    and day.quote.outcome is :possible(bill)
+    and day.total_with(with_length(day.minutes, event, day.minutes[event] + extra)) is some(total)
+    and total <= bill.total
+}
+
 // Lists each event that isn't over, by planned start and then by name. An impossible day has none.
 pub fn time_to_spare(day: LateDay, up_to: Minutes) -> List<Spare> {
+  claim if day.quote.outcome is :possible(_) {
+    result.map(spare => spare.event) == day.events_left()
+  } else {
+    result.is_empty()
+  }
+
+  // Every minute of it is free, and one more isn't.
+  claim every spare in result {
+    spare.minutes <= up_to
+      and every extra in 1..=spare.minutes { can_run_longer(day, spare.event, extra) }
+  }
+
+  claim every spare in result {
+    spare.minutes >= up_to or not can_run_longer(day, spare.event, spare.minutes + 1)
+  }
+
   :possible(bill) = day.quote.outcome else return []
   day.events_left()
     .map(event => Spare { event, minutes: free_minutes(day, event, bill.total, up_to) })
 }
 
+// Giving an event a longer length, within its time to spare, makes a day that's possible and costs
+// no more.
+pub proof fn spare_time_is_free(
+  day: LateDay,
+  up_to: Minutes,
+  at: Size,
+  given: Length,
+  longer: LateDay,
+) {
+  require longer.adds_lengths(day, [given])
+
+  claim if time_to_spare(day, up_to) returns listed
+      and listed.get(at) is some(spare)
+      and spare.event == given.event
+      and day.minutes[spare.event] < given.minutes <= day.minutes[spare.event] + spare.minutes {
+    day.quote.outcome is :possible(before)
+      and longer.quote.outcome is :possible(after)
+      and after.total <= before.total
+  }
+
+  if given.event < day.minutes.size and day.minutes[given.event] < given.minutes {
+    extra = given.minutes - day.minutes[given.event]
+    prove longer.minutes == with_length(day.minutes, given.event, given.minutes)
+    prove if can_run_longer(day, given.event, extra) {
+      day.quote.outcome is :possible(before)
+        and longer.quote.outcome is :possible(after)
+        and after.total <= before.total
+    }
+  }
+}
+
 fn free_minutes(day: LateDay, event: EventId, total: Money, up_to: Minutes) -> Minutes {
+  proved require event < day.minutes.size
+  proved require day.quote.outcome is :possible(bill) and bill.total == total
+
+  claim result <= up_to and every extra in 1..=result { can_run_longer(day, event, extra) }
+  claim result >= up_to or not can_run_longer(day, event, result + 1)
+
   for free in 0..up_to {
+    invariant every extra in 1..=free { can_run_longer(day, event, extra) }
+
     longer = with_length(day.minutes, event, day.minutes[event] + free + 1)
     if not day.costs_at_most(total, longer) { return free }
   }
