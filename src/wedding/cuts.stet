@@ -5,18 +5,72 @@
 
 pub module
 
-import ./late { LateDay, Length, with_length }
-import ./timeline { EventId }
-import ./units { Money }
+part proofs/cuts
+
+import ./late {
+  LateDay, Length, Progress, ends_after_week, late_quote, replace_lengths, with_length,
+}
+import ./timeline { EventId, is_schedule_with, may_start, none_starts_later, schedule_with }
+import ./units { Money, Span }
 
 pub type Advice =
   | no_cuts
   | cuts(lengths: List<Length>, total: Money)  // By planned start, and then by name.
   | cannot_be_saved                            // No cuts can make the day possible.
 
+// Whether an event is allowed to be cut to this length.
+pub spec fn may_cut(day: LateDay, event: Int, minutes: Int) -> Bool {
+  0 <= event < day.minutes.size
+    and day.plan.events[event].shortest_minutes is some(shortest)
+    and shortest <= minutes < day.minutes[event]
+    and (every given in day.progress.lengths { given.event != event })
+    and if day.progress.now is some(now) {
+      day.quote.times[event].start + minutes >= now.minute
+    } else {
+      true
+    }
+}
+
+// Whether two times for an event differ only from `now` on.
+pub spec fn is_same_until(now: Int, a: Span, b: Span) -> Bool {
+  min(a.start, now) == min(b.start, now) and min(a.end, now) == min(b.end, now)
+}
+
+// The most that the day should cost. It's none if the day is impossible at its shortest.
+pub spec fn goal_of(day: LateDay) -> Money? {
+  max(day.planned_total, try day.total_with(shortest_lengths(day)))
+}
+
 // The cuts may not be the cheapest, or the fewest minutes.
 pub fn advise_cuts(day: LateDay) -> Advice {
-  shortest = List.filled_by(day.minutes.size, event => shortest_length(day, event))
+  // Cuts are advised just when the day misses the goal, and they meet it.
+  claim match goal_of(day) {
+    none => result is :cannot_be_saved
+    some(most) => if day.quote.outcome is :possible(uncut) and uncut.total <= most {
+      result is :no_cuts
+    } else {
+      result is :cuts(_, advised) and advised <= most
+    }
+  }
+
+  claim if result is :cuts(_, advised) and day.quote.outcome is :possible(uncut) {
+    advised < uncut.total
+  }
+
+  claim if result is :cuts(listed, _) {
+    every cut in listed { may_cut(day, cut.event, cut.minutes) }
+  }
+
+  // Giving the lengths back makes a possible day, with exactly the advised total.
+  claim if result is :cuts(listed, advised) {
+    every after: LateDay {
+      if after.adds_lengths(day, listed) {
+        after.quote.outcome is :possible(bill) and bill.total == advised
+      }
+    }
+  }
+
+  shortest = shortest_lengths(day)
   shortest_total = day.total_with(shortest) else return :cannot_be_saved
   goal = max(day.planned_total, shortest_total)
   if day.costs_at_most(goal, day.minutes) { return :no_cuts }
@@ -27,7 +81,77 @@ pub fn advise_cuts(day: LateDay) -> Advice {
   lengths = left
     .filter(event => kept[event] < day.minutes[event])
     .map(event => Length { event, minutes: kept[event] })
+  prove every cut in lengths { cut.event < kept.size and cut.minutes == kept[cut.event] }
+  prove every id, length in kept {
+    length == day.minutes[id] or any cut in lengths { cut.event == id }
+  }
+
+  prove every after: LateDay {
+    if after.adds_lengths(day, lengths) { after.minutes == kept }
+  } by {
+    given_back(day, lengths, kept, after)
+  }
+
   :cuts(lengths, total)
+}
+
+// Cuts that are allowed change nothing that has already happened, even by moving other events.
+pub proof fn cuts_leave_the_past_alone(day: LateDay, cuts: [Length], after: LateDay) {
+  require after.adds_lengths(day, cuts)
+  require every cut in cuts { may_cut(day, cut.event, cut.minutes) }
+
+  claim if day.progress.now is some(now) {
+    every id, time in day.quote.times { is_same_until(now.minute, after.quote.times[id], time) }
+  }
+
+  prove every id, length in after.minutes { length == day.minutes[id] or may_cut(day, id, length) }
+
+  if day.progress.now is some(now) {
+    past_is_kept(day, after.minutes, after.quote.times, now.minute, day.minutes.size)
+  }
+}
+
+// Nor are they refused when they're given back, since the day still ends within the week.
+pub proof fn cut_day_ends_within_week(day: LateDay, cuts: [Length], given: Progress) {
+  require given.delays == day.progress.delays and given.lengths == day.progress.lengths + cuts
+  require every cut in cuts { may_cut(day, cut.event, cut.minutes) }
+
+  claim if replace_lengths(day.plan, given.lengths) returns minutes
+      and schedule_with(day.plan.events, minutes, given.delays) returns _ {
+    not ends_after_week(day.plan, given)
+  }
+
+  if replace_lengths(day.plan, given.lengths) returns minutes
+      and schedule_with(day.plan.events, minutes, given.delays) returns times {
+    prove every id, length in minutes { length <= day.minutes[id] }
+    none_starts_later(
+      day.plan.events, minutes, day.minutes, given.delays, times, day.quote.times, minutes.size,
+    )
+    prove every id, time in times { time.end <= day.quote.times[id].end }
+  }
+}
+
+// If a day is said to be beyond saving, it's impossible with any cuts that are allowed.
+pub proof fn no_cuts_would_save_it(day: LateDay, cuts: [Length], after: LateDay) {
+  require after.adds_lengths(day, cuts)
+  require every cut in cuts { may_cut(day, cut.event, cut.minutes) }
+
+  claim if advise_cuts(day) returns :cannot_be_saved { after.quote.outcome is :impossible(_) }
+
+  prove every id, length in after.minutes { length == day.minutes[id] or may_cut(day, id, length) }
+
+  if shortest_lengths(day) returns shortest {
+    longer_stays_impossible(day, shortest, after.minutes)
+  }
+}
+
+fn shortest_lengths(day: LateDay) -> List<Size> {
+  claim result.size == day.minutes.size and every id, length in result {
+    (length == day.minutes[id] or may_cut(day, id, length))
+      and every shorter in 0..length { not may_cut(day, id, shorter) }
+  }
+
+  List.filled_by(day.minutes.size, event => shortest_length(day, event))
 }
 
 // Other cuts don't change this. They only move an event whose start is still to come, and never to
@@ -51,7 +175,21 @@ fn keep_later_events_long(
   events: [EventId],
   take minutes: List<Size>,
 ) -> List<Size> {
-  for event in reverse events { minutes[event] = longest_within(day, goal, event, minutes) }
+  proved require minutes.size == day.minutes.size and every id in events { id < minutes.size }
+  proved require every id, length in minutes { length <= day.minutes[id] }
+
+  claim result.size == day.minutes.size
+  claim every id, length in result { (old minutes)[id] <= length <= day.minutes[id] }
+  claim if day.costs_at_most(goal, old minutes) { day.costs_at_most(goal, result) }
+
+  for event in reverse events {
+    invariant minutes.size == day.minutes.size
+    invariant every id, length in minutes { (old minutes)[id] <= length <= day.minutes[id] }
+    invariant if day.costs_at_most(goal, old minutes) { day.costs_at_most(goal, minutes) }
+
+    minutes[event] = longest_within(day, goal, event, minutes)
+  }
+
   minutes
 }
 

@@ -35,6 +35,7 @@ pub type LateDay {
   claim are_lengths_of(@minutes, @plan, @progress.lengths)
   claim late_quote(@plan, @progress.delays, @minutes) returns _
   claim @quote == late_quote(@plan, @progress.delays, @minutes)
+  claim every time in @quote.times { time.end <= minutes_per_week }
   claim quote(@plan, []) returns _
   claim quote(@plan, []).outcome is :possible(bill) and bill.total == @planned_total
 
@@ -167,7 +168,7 @@ internal fn with_length(minutes: [Size], event: EventId, length: Size) -> List<S
   changed
 }
 
-fn replace_lengths(plan: Plan, lengths: [Length]) -> List<Size> {
+internal fn replace_lengths(plan: Plan, lengths: [Length]) -> List<Size> {
   claim are_lengths_of(result, plan, lengths)
 
   var minutes: List<Size> = plan.events.map(event => event.minutes)
@@ -176,7 +177,7 @@ fn replace_lengths(plan: Plan, lengths: [Length]) -> List<Size> {
 }
 
 // Works out the day with these delays, if its events last for these `minutes`.
-fn late_quote(plan: Plan, delays: [Delay], minutes: [Size]) -> Quote {
+internal fn late_quote(plan: Plan, delays: [Delay], minutes: [Size]) -> Quote {
   claim is_schedule_with(result.times, plan.events, minutes, delays)
 
   // It has a price exactly when it keeps every hard curfew.

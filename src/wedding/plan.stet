@@ -76,6 +76,7 @@ pub type Plan {
   where is_in_link_order(events),
     bookings.all(booking => booking.events.all(id => id < events.size))
   claim every event in @events { links_allow(event, event.earliest.minute, @events) }
+  claim every event in @events { (event.shortest_minutes else 0) <= event.minutes }
 
 // An unknown field is refused, since a misspelled term would otherwise drop out of the bill.
 pub fn Plan.from_json(source: [u8]) -> Plan fails json.Error | Problem {

@@ -1,0 +1,56 @@
+// Why cuts leave the past alone, and why no others could save a day that the deepest don't.
+
+part of cuts
+
+// The cuts change nothing before `now` for the first `count` events.
+proof fn past_is_kept(day: LateDay, minutes: [Size], times: [Span], now: Int, count: Int) {
+  require is_schedule_with(times, day.plan.events, minutes, day.progress.delays)
+  require every id, length in minutes {
+    length == day.minutes[id]
+      or (length < day.minutes[id] and day.quote.times[id].start + length >= now)
+  }
+
+  require 0 <= count <= minutes.size
+
+  claim every id in 0..count { is_same_until(now, times[id], day.quote.times[id]) }
+
+  if count > 0 {
+    last = count - 1
+    uncut = day.quote.times
+    event = day.plan.events[last]
+    past_is_kept(day, minutes, times, now, last)
+    none_starts_later(
+      day.plan.events, minutes, day.minutes, day.progress.delays, times, uncut, count,
+    )
+    if times[last].start < now {
+      prove may_start(event, last, day.progress.delays, uncut[..last], times[last].start)
+    }
+  }
+}
+
+proof fn longer_stays_impossible(day: LateDay, shorter: [Size], longer: [Size]) {
+  require shorter.size == day.minutes.size and longer.size == day.minutes.size
+  require every id, length in shorter { length <= longer[id] }
+
+  claim if day.total_with(shorter) returns none and day.total_with(longer) returns total {
+    total is none
+  }
+
+  if late_quote(day.plan, day.progress.delays, shorter) returns early
+      and late_quote(day.plan, day.progress.delays, longer) returns late {
+    none_starts_later(
+      day.plan.events, shorter, longer, day.progress.delays, early.times, late.times, shorter.size,
+    )
+    prove every id, time in early.times { time.end <= late.times[id].end }
+  }
+}
+
+proof fn given_back(day: LateDay, lengths: [Length], kept: [Size], after: LateDay) {
+  require after.adds_lengths(day, lengths) and kept.size == day.minutes.size
+  require every cut in lengths { cut.event < kept.size and cut.minutes == kept[cut.event] }
+  require every id, length in kept {
+    length == day.minutes[id] or any cut in lengths { cut.event == id }
+  }
+
+  claim after.minutes == kept
+}
