@@ -94,7 +94,6 @@ pub proof fn on_time_costs_as_planned(contract: Contract, planned: [Span]) {
     planned_spans_still_fit(contract, planned, spans, held)
     spans_are_unique(spans, late_spans, contract, held, spans.size)
     spans_are_unique(late_spans, spans, contract, held, late_spans.size)
-    prove spans == late_spans
   }
 }
 

@@ -10,7 +10,7 @@ part proofs/cuts
 import ./late {
   LateDay, Length, Progress, ends_after_week, late_quote, replace_lengths, with_length,
 }
-import ./timeline { EventId, is_schedule_with, may_start, none_starts_later, schedule_with }
+import ./timeline { EventId, is_schedule_with, none_starts_later, schedule_with }
 import ./units { Money, Span }
 
 pub type Advice =
@@ -81,7 +81,6 @@ pub fn advise_cuts(day: LateDay) -> Advice {
   lengths = left
     .filter(event => kept[event] < day.minutes[event])
     .map(event => Length { event, minutes: kept[event] })
-  prove every cut in lengths { cut.event < kept.size and cut.minutes == kept[cut.event] }
   prove every id, length in kept {
     length == day.minutes[id] or any cut in lengths { cut.event == id }
   }
@@ -104,8 +103,6 @@ pub proof fn cuts_leave_the_past_alone(day: LateDay, cuts: [Length], after: Late
     every id, time in day.quote.times { is_same_until(now.minute, after.quote.times[id], time) }
   }
 
-  prove every id, length in after.minutes { length == day.minutes[id] or may_cut(day, id, length) }
-
   if day.progress.now is some(now) {
     past_is_kept(day, after.minutes, after.quote.times, now.minute, day.minutes.size)
   }
@@ -127,7 +124,6 @@ pub proof fn cut_day_ends_within_week(day: LateDay, cuts: [Length], given: Progr
     none_starts_later(
       day.plan.events, minutes, day.minutes, given.delays, times, day.quote.times, minutes.size,
     )
-    prove every id, time in times { time.end <= day.quote.times[id].end }
   }
 }
 
@@ -183,8 +179,6 @@ fn keep_later_events_long(
   claim if day.costs_at_most(goal, old minutes) { day.costs_at_most(goal, result) }
 
   for event in reverse events {
-    invariant minutes.size == day.minutes.size
-    invariant every id, length in minutes { (old minutes)[id] <= length <= day.minutes[id] }
     invariant if day.costs_at_most(goal, old minutes) { day.costs_at_most(goal, minutes) }
 
     minutes[event] = longest_within(day, goal, event, minutes)

@@ -102,15 +102,6 @@ pub proof fn on_time_day_has_plans_bill(day: LateDay) {
     planned.times,
     day.minutes.size,
   )
-  none_starts_later(
-    day.plan.events,
-    day.minutes,
-    day.minutes,
-    [],
-    planned.times,
-    day.quote.times,
-    day.minutes.size,
-  )
   prove day.quote.times == planned.times
   if planned.outcome is :possible(usual) and day.quote.outcome is :possible(late) {
     prove every at, booking in day.plan.bookings { late.invoices[at] == usual.invoices[at] } by {

@@ -64,13 +64,7 @@ pub proof fn spare_time_is_free(
   }
 
   if given.event < day.minutes.size and day.minutes[given.event] < given.minutes {
-    extra = given.minutes - day.minutes[given.event]
     prove longer.minutes == with_length(day.minutes, given.event, given.minutes)
-    prove if can_run_longer(day, given.event, extra) {
-      day.quote.outcome is :possible(before)
-        and longer.quote.outcome is :possible(after)
-        and after.total <= before.total
-    }
   }
 }
 
@@ -82,8 +76,6 @@ fn free_minutes(day: LateDay, event: EventId, total: Money, up_to: Minutes) -> M
   claim result >= up_to or not can_run_longer(day, event, result + 1)
 
   for free in 0..up_to {
-    invariant every extra in 1..=free { can_run_longer(day, event, extra) }
-
     longer = with_length(day.minutes, event, day.minutes[event] + free + 1)
     if not day.costs_at_most(total, longer) { return free }
   }

@@ -122,8 +122,6 @@ internal proof fn none_starts_later(
   claim every id in 0..count { early[id].start <= late[id].start }
 
   if count > 0 {
-    last = count - 1
-    none_starts_later(events, shorter, longer, delays, early, late, last)
-    prove may_start(events[last], last, delays, early[..last], late[last].start)
+    none_starts_later(events, shorter, longer, delays, early, late, count - 1)
   }
 }

@@ -22,19 +22,6 @@ proof fn held_spans_keep_call_times(
   claim keep_call_times(billed, called, contract, planned, actual)
 
   separate_spans_are_in_order(called, contract.release_gap_minutes)
-  prove every at, time in planned {
-    every call in called {
-      not holds(call, contract, time) or held[at].start - contract.setup_minutes == call.start
-    }
-  }
-
-  prove every time in held {
-    any call in called { time.start - contract.setup_minutes == call.start }
-  }
-
-  prove every at in 0..held.size {
-    any span in billed { holds(span, contract, held[at]) }
-  }
 }
 
 proof fn planned_spans_still_fit(contract: Contract, planned: [Span], spans: [Span], held: [Span]) {
@@ -62,10 +49,13 @@ proof fn spans_are_unique(a: [Span], b: [Span], contract: Contract, times: [Span
     spans_are_unique(a, b, contract, times, last)
     separate_spans_are_in_order(a, contract.release_gap_minutes)
     separate_spans_are_in_order(b, contract.release_gap_minutes)
-    start_is_shared(a, b, contract, times, last)
-    prove last < b.size
-    start_is_shared(b, a, contract, times, last)
-    prove a[last].start == b[last].start
+
+    // Each list has the other's starts, so the next spans begin together, and neither ends later.
+    prove last < b.size and a[last].start == b[last].start by {
+      start_is_shared(a, b, contract, times, last)
+      if last < b.size { start_is_shared(b, a, contract, times, last) }
+    }
+
     ends_no_later(a, b, contract, times, last)
     ends_no_later(b, a, contract, times, last)
   }

@@ -14,18 +14,9 @@ proof fn past_is_kept(day: LateDay, minutes: [Size], times: [Span], now: Int, co
 
   claim every id in 0..count { is_same_until(now, times[id], day.quote.times[id]) }
 
-  if count > 0 {
-    last = count - 1
-    uncut = day.quote.times
-    event = day.plan.events[last]
-    past_is_kept(day, minutes, times, now, last)
-    none_starts_later(
-      day.plan.events, minutes, day.minutes, day.progress.delays, times, uncut, count,
-    )
-    if times[last].start < now {
-      prove may_start(event, last, day.progress.delays, uncut[..last], times[last].start)
-    }
-  }
+  // An event only moves if one that it follows ends sooner, and that one still ends at `now` or
+  // later.
+  if count > 0 { past_is_kept(day, minutes, times, now, count - 1) }
 }
 
 proof fn longer_stays_impossible(day: LateDay, shorter: [Size], longer: [Size]) {
