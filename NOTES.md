@@ -21,7 +21,7 @@ Rules 1, 5 and 8 are about the total that `bill` gives, where a vendor's arrival
 
 ## Other rules
 - In `bill` and `slack`, included hours move with their events. A vendor's clock starts with the setup for their first event, wherever that falls, so a delay can also lower the bill.
-- In `late`, each of a vendor's planned spans keeps its start, and is never split. Spans that come to overlap, or to be less than a release gap apart, become one, which can also lower the bill.
+- In `late`, a vendor's arrival doesn't move. A delay or a longer event can still lower the bill, as when two spans become one and are rounded once.
 - A contract has one allowance of hours for all the events that it names, used up in order of time. Setup, packing up and waiting between events all use it.
 - Only an idle gap that the contract says is long enough to go off the clock ends a continuous span. With no such term, a vendor's day is one span.
 - A block costs the price in force when it begins, so one from 22:59 to 23:29 escapes a rate from 23:00. Late-night rates don't apply to included hours.
@@ -43,5 +43,5 @@ Rules 1, 5 and 8 are about the total that `bill` gives, where a vendor's arrival
 - A plan that's impossible as written gets the answer of `slack` from `late`, even if a `--length` would make the day possible.
 - If `--event`, `--up-to` or `--now` is given twice, the last one counts.
 - Times are on one clock, with no time zone or daylight saving change. Money is in one currency, with two decimal places.
-- Names are matched exactly, and sorted by their bytes, so `Z` comes before `a`. A plan is refused for an unknown field or event, a repeated name, a cycle of links, a contract with no events, a `shortest_minutes` above the event's `minutes`, two late-night rates with one start, or a late-night price below the usual one.
+- Names are matched exactly, and sorted by their bytes, so `Z` comes before `a`. A plan is refused for an unknown field or event, a repeated name, a cycle of links, a contract with no events, two late-night rates with one start, or a late-night price below the usual one.
 - So that a bill can't overflow, a plan ends within a week, a length or a delay is at most a week, and a price is at most 1,000,000,000. There may be 1,000 contracts, each with 1,000 curfew fees.

@@ -1,6 +1,6 @@
 # Wedding Timeline Overtime
 
-A library, and a small command, that show how moving one part of a wedding day pushes vendors into overtime, meal breaks or curfew fees, and how much slack is free.
+A library, and a small command, that show how moving one part of a wedding day pushes vendors into overtime, meal breaks or curfew fees, and how much slack is free. On the day itself, it prices running late, and says what to cut.
 
 ## The command
 
@@ -32,7 +32,46 @@ Without `--event`, `slack` covers every event. It tries each delay up to 120 min
 $ tmp/wedding bill examples/garden.json --delay dinner=30
 ```
 
+Use `bill` and `slack` while you're planning, and can still tell the vendors to come later, since they move each vendor's arrival with the delay. Use `late` once the vendors have their call times, and will arrive then however late you're running. The garden's ceremony, 45 minutes late, comes to 22,370.00 by `bill` and 23,720.00 by `late`. So free slack may not be free on the day.
+
 A plan named `-` is read from standard input. The exit code is 1 if the day is impossible, 2 for bad input, 3 if output was lost, and otherwise 0, even over budget. A closed pipe ends it quietly, with 141.
+
+### Running late
+
+Here the garden's cocktails, dinner and party have been given a `shortest_minutes` of 40, 85 and 120. The day is printed as `bill` prints it, and ends like this:
+
+```
+$ tmp/wedding late plan.json --delay ceremony=45 --now 16:45
+...
+Total: 23,720.00, which is 720.00 over the budget of 23,000.00
+As planned: 21,745.00
+
+ceremony: 5 min to spare
+cocktails: 5 min to spare
+dinner: 5 min to spare
+first dance: 5 min to spare
+party: 5 min to spare
+ride home: 25 min to spare
+
+Cut cocktails by 20 min, to 40
+Cut dinner by 15 min, to 85
+With these cuts: 21,745.00
+```
+
+| Option | |
+|-|-|
+| `--delay EVENT=MINUTES` | As in `bill`. No event starts before its planned start. |
+| `--length EVENT=MINUTES` | Replaces the event's length. It can be repeated, and the last for an event counts. |
+| `--now TIME` | Written like an event's `at`. An event that ends at or before it is over, so give a `--length` to one that's overrunning. |
+| `--up-to MINUTES` | The most time to spare to look for, which is 120 by default. |
+
+**Call times** are the starts of a vendor's continuous spans in the plan as written. Each span keeps its start, and ends when they've packed up after all of its events. Spans that then overlap, or are less than a release gap apart, become one. None is split.
+
+**Time to spare** is how much longer one event can run, with all that it pushes, before the total rises or a hard curfew is passed. It's listed for each event that isn't over, by planned start and then by name, unless the day is impossible.
+
+**Cuts** go no lower than an event's `shortest_minutes`, and never end it before `--now`. An event that has none, is over or was given a `--length` isn't cut. The goal is a possible day that costs no more than the plan, or than the day with every event at its shortest if that's higher. A day that meets it needs no cuts. Otherwise, working back from the last event, each is kept as long as it can be with the goal still met and the earlier ones at their shortest. So cocktails are cut before dancing. **This advice may not be the cheapest, or the fewest minutes.**
+
+The exit code is 1 if the day is impossible, even if cuts could save it. A day that would end more than a week after the wedding day begins is bad input. A plan that's impossible as written gets just the answer that `slack` gives it.
 
 ## A plan
 
@@ -85,14 +124,17 @@ A hard curfew never lifts, so one of `23:30` for the day makes the next day's br
 
 ## The library
 
-It's in src/wedding/, and does no input or output. Make a `Plan` from JSON, or from a `Draft` with `Plan.of`. Then `quote` prices the day with any delays, and `outlook` gives an event's free slack, jumps and prebooking advice.
+It's in src/wedding/, and does no input or output. Make a `Plan` from JSON, or from a `Draft` with `Plan.of`. Then `quote` prices the day with any delays, and `outlook` gives an event's free slack, jumps and prebooking advice. `LateDay.of` prices a day that's running late, and `time_to_spare` and `advise_cuts` take that day.
 
 To use it from another project, run `stet add THIS_FOLDER/src/wedding local/wedding` there. This program then runs with a copy of the example beside it.
 
 ```stet
+import local/wedding/cuts { advise_cuts }
+import local/wedding/late { LateDay, Length, Progress }
 import local/wedding/outlook { outlook }
 import local/wedding/plan { Plan }
 import local/wedding/quote { quote }
+import local/wedding/spare { time_to_spare }
 import local/wedding/timeline { Delay }
 
 const garden: [u8] = embed "garden.json"
@@ -106,14 +148,26 @@ fn main() {
     :possible(bill) => Console.print("half an hour makes it {bill.total}")
     :impossible(_) => Console.print("half an hour passes a hard curfew")
   }
+
+  day = LateDay.of(wedding, Progress { lengths: [Length { event: dinner, minutes: 130 }] })
+  if day.quote.outcome is :possible(bill) { Console.print("a long dinner makes it {bill.total}") }
+  for spare in time_to_spare(day, 120) {
+    if spare.event == dinner { Console.print("it has {spare.minutes} more minutes to spare") }
+  }
+
+  match advise_cuts(day) {
+    :no_cuts => Console.print("no cuts are advised")
+    :cuts(lengths, total) => Console.print("{lengths.size} cuts make it {total}")
+    :cannot_be_saved => Console.print("no cuts can make the day possible")
+  }
 }
 ```
 
 ## What's proved, and what's tested
 
-These are proved of the library, from a `Draft` to a `Quote` or an `Outlook`:
+These are proved of the library, from a `Draft` to a `Quote`, an `Outlook` or a `LateDay`:
 
-- **The plan** keeps the events, lengths, links, contracts, curfews and budget that the planner wrote, and ties each contract to just the events that it names. A draft is refused for a repeated or unknown name, an event with no start, a contract with no events or more than 1,000 contracts. Any other draft is refused only for a cycle, or for an event that no timing could end within the week. A plan that's accepted ends within it. That a reported cycle is real, and which fault an ill-formed draft is told of, are only tested.
+- **The plan** keeps the events, lengths, links, contracts, curfews and budget that the planner wrote, and ties each contract to just the events that it names. A draft is refused for a repeated or unknown name, an event with no start, a shortest length above the event's own, a contract with no events or more than 1,000 contracts. Any other draft is refused only for a cycle, or for an event that no timing could end within the week. A plan that's accepted ends within it. That a reported cycle is real, and which fault an ill-formed draft is told of, are only tested.
 - **Each event** keeps its length, and starts as soon as its time, its delays and its links allow. With no delay, nothing moves.
 - **A timeline is impossible** exactly when it passes a hard curfew, whatever the budget. It then lists every event and vendor that's late, with the right times, and no other.
 - **A vendor's spans** cover their events, setup and packing up, and reach no further. They're split at every release gap, and nowhere else.
@@ -126,16 +180,26 @@ These are proved of the library, from a `Draft` to a `Quote` or an `Outlook`:
 - **The jumps** are exactly the delays at which the total changes, in order and each with its total, as far as the longest delay tried or the cutoff.
 - **Prebooking** is advised for a vendor at exactly those of the same delays where another hour would be cheaper. The saving is the difference between the contract's two bills.
 
+And these of a late day:
+
+- **Its events** have the last length that they were given, or else their own, and start as soon as their planned starts, delays and links allow. It's refused just if it would end after the week, or the plan is impossible as written. It's impossible exactly when it passes a hard curfew, with the same list of who's late.
+- **Call times.** A vendor is billed without a break from each call time until they've packed up after that span's events, and no span begins at any other time. The rules above for joining spans, overtime, the other charges and the total all apply.
+- **With no delay or length,** it has the plan's own times, invoices and total.
+- **Time to spare** is listed for just the events that aren't over, if the day is possible. Running longer within it never raises the total or passes a hard curfew. One more minute does, unless it reaches the most that was tried.
+- **Cuts** are advised exactly when the day misses the goal and is possible at its shortest. If it's impossible at its shortest, no allowed cuts would save it. Given back as lengths, they make a possible day with exactly the advised total, which meets the goal, and is less than a possible day costs uncut.
+- **No cut** goes below an event's shortest, shortens one that was given a length, or changes anything before now. That the later events are kept as long as they can be, and the order of both lists, are only tested.
+
 The proofs cover calls that return, so they don't rule out a panic. They take the claims of Stet's own libraries as given, such as those of sorting a list or a graph.
 
 These are only tested:
 
 - A separate minute-by-minute model checks each cause of a jump, that no breach is listed twice, and the breaches with which `outlook` refuses an impossible day. It also checks the proved answers, in case a claim misstates a rule. It uses random weddings, some of which run past 06:00 or into a second night, with up to four delays at once of up to a week each, and outlooks of up to four hours. Quotes are also tried with any terms, lengths, starts and gaps that a draft can hold.
+- The model checks late days too, with random delays, lengths, shortest lengths and times for now. It finds the cuts by following the rule above, and time to spare of up to an hour.
 - Cycles, and the events that they name, are tried for every way to link four events.
 - Which times have to name their day is tried for every minute of the day, in every field that holds a time.
 - An outlook's memory is limited in tests with up to 500 spans and a day of delays.
 - A script adds the library to a new project, and runs the program above there.
-- The command's total, free slack and exit code are compared with the model on random weddings. The rest of reading JSON, times and options, marking a total as over budget, and printing is tested on examples.
+- The command's total, free slack, time to spare, cuts and exit code are compared with the model on random weddings. The rest of reading JSON, times and options, marking a total as over budget, and printing is tested on examples.
 
 These are checked at run time:
 

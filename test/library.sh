@@ -15,4 +15,7 @@ stet run src/main.stet > printed
 diff - printed <<'END'
 10 minutes are free
 half an hour makes it 23600.00
+a long dinner makes it 23660.00
+it has 0 more minutes to spare
+no cuts are advised
 END
