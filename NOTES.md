@@ -1,7 +1,10 @@
 # Notes
 
 ## Open questions
-None.
+`--step` is to round every cut up, which would sometimes break rule 9 or 10. Those rules are kept, so a cut isn't always a multiple of the step. Are these the answers that you want?
+- A cut that would be rounded below the event's shortest, or into the past, stops at that limit. With `--step 10`, a dinner that can lose only 15 minutes is cut by 15, and not by 20.
+- A shorter day can cost more, as when a vendor's span parts in two. If the rounded cuts would cost more than a possible day does uncut, all the cuts are given to the minute, as with no step.
+- Rounded cuts that cost no more than the uncut day break neither rule, so they're advised even if they miss the goal, or save nothing. Should those be given to the minute too?
 
 ## Rules that must always hold
 1. A delay within an event's reported free slack never raises the bill, and never passes a hard curfew.
@@ -16,6 +19,9 @@ None.
 10. No cut goes below an event's shortest, or into the past.
 11. An event that runs longer, within its time to spare, never raises the bill or passes a hard curfew.
 12. With no delay or length given, `late` has the plan's own bill.
+13. A step never makes a cut smaller, or a time to spare larger.
+14. A step changes only the advice. The timeline, the bill and the exit code stay as they are.
+15. With no step, or a step of 1, the advice is to the minute.
 
 Rules 1, 5 and 8 are about the total that `bill` gives, where a vendor's arrival moves with the delay.
 
@@ -37,11 +43,12 @@ Rules 1, 5 and 8 are about the total that `bill` gives, where a vendor's arrival
 - A fall in the total is a jump too. Free slack ends at the first delay that costs more than the plan, even if a longer one doesn't.
 - Prebooking is weighed for one vendor and one hour at a time, and isn't advised on a tie.
 - Time to spare is for one event at a time, and ends at the first minute that costs more, even if a later one doesn't. The limit of a week doesn't end it.
+- Each cut is rounded by itself. The minutes that rounding gains aren't given back to another event.
 - Whether an event is over goes by the day with its delays and lengths, before any cuts. A cut may end an event exactly at `--now`.
 - A `--length` may be below the event's `shortest_minutes`. One that equals the planned length still keeps the event from being cut.
 - `late` refuses bad input, including a day that ends beyond the week, before it looks at any hard curfew.
 - A plan that's impossible as written gets the answer of `slack` from `late`, even if a `--length` would make the day possible.
-- If `--event`, `--up-to` or `--now` is given twice, the last one counts.
+- If `--event`, `--up-to`, `--now` or `--step` is given twice, the last one counts.
 - Times are on one clock, with no time zone or daylight saving change. Money is in one currency, with two decimal places.
 - Names are matched exactly, and sorted by their bytes, so `Z` comes before `a`. A plan is refused for an unknown field or event, a repeated name, a cycle of links, a contract with no events, two late-night rates with one start, or a late-night price below the usual one.
 - So that a bill can't overflow, a plan ends within a week, a length or a delay is at most a week, and a price is at most 1,000,000,000. There may be 1,000 contracts, each with 1,000 curfew fees.
