@@ -11,7 +11,7 @@ import ./wedding/plan { Plan, Problem }
 import ./wedding/quote { Quote, quote }
 import ./wedding/spare { time_to_spare }
 import ./wedding/timeline { Delay, EventId }
-import ./wedding/units { Minutes, Time }
+import ./wedding/units { Minutes, Step, Time }
 
 // Shows what moving part of a wedding day would cost.
 type Command =
@@ -33,6 +33,7 @@ data LateOptions {
   lengths: List<Text>,   // make an event longer or shorter
   now: Time?,            // events that end by this time are over
   up_to: Minutes = 120,  // the most time to spare to look for
+  step: Step = 1,        // round the advice to a multiple of this
 }
 
 Command is cli.Cli
@@ -43,7 +44,8 @@ LateOptions is cli.Cli {
   delays as "--delay EVENT=MINUTES",
   lengths as "--length EVENT=MINUTES",
   now as "--now TIME",
-  up_to as "--up-to MINUTES"
+  up_to as "--up-to MINUTES",
+  step as "--step MINUTES"
 }
 
 table Exit    | code: u8 {
@@ -135,7 +137,7 @@ fn late(take plan: Plan, options: LateOptions) -> Answer {
     }
   }
 
-  text = report.late_day(day, time_to_spare(day, options.up_to), options.up_to)
+  text = report.late_day(day, time_to_spare(day, options.up_to, options.step))
     + "\n"
     + report.cuts(day, advise_cuts(day))
   Answer { text, exit: exit_for(day.quote) }

@@ -617,6 +617,43 @@ test "late says when even every cut isn't enough" with scenarios {
   })
 }
 
+test "a step rounds each time to spare down, even one that's a lower bound" with scenarios {
+  expected = """
+    As planned: 21,745.00
+
+    portraits: 30 min to spare
+    ride in: 0 min to spare
+    ceremony: 0 min to spare
+    cocktails: 0 min to spare
+    dinner: 0 min to spare
+    first dance: 0 min to spare
+    party: 0 min to spare
+    ride home: 0 min to spare
+
+    No cuts are advised
+
+    """
+  with_evening(() => {
+    expect late_garden("--step 15").stdout.ends_with(expected)
+    expect late_garden("--step 15 --up-to 20").stdout
+      .ends_with(expected.replace("30 min", "at least 15 min"))
+  })
+}
+
+test "a step is a whole number from 1 to 60, and only late takes one" with scenarios {
+  with_evening(() => {
+    for command in [
+      "late - --step 0", "late - --step 61", "late - --step 2.5", "late - --step -5",
+      "bill - --step 5", "slack - --step 5",
+    ] {
+      answer = run_command(command, input: garden_with_cuts())
+      expect answer.exit_code == 2 and answer.stdout == "" and answer.stderr.contains("--step")
+    }
+
+    expect late_garden("--step 60").exit_code == 0
+  })
+}
+
 test "late prints the model's total, time to spare and cuts" (seed: u64) with scenarios {
   set_time_limit(120s)
   story = random_story(seed)
@@ -639,8 +676,12 @@ test "late prints the model's total, time to spare and cuts" (seed: u64) with sc
       expect answer.exit_code == 1 and not answer.stdout.contains("Total")
     }
 
-    expect rows(answer).filter(row => row.ends_with("to spare")) == story.time_to_spare(30).map(
-      ((name, free)) => "{name}: {if free == 30 { "at least " } else { "" }}{free} min to spare"
+    expect rows(answer).filter(row => row.ends_with("to spare")) == story.time_to_spare(30, 1).map(
+      ((
+        name,
+        free,
+        is_at_least,
+      )) => "{name}: {if is_at_least { "at least " } else { "" }}{free} min to spare"
     )
 
     (cuts, total) = story.cuts() else {

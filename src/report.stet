@@ -12,7 +12,7 @@ import ./wedding/prebooking { Window }
 import ./wedding/quote { Bill, Breach, Quote }
 import ./wedding/spare { Spare }
 import ./wedding/timeline { Event }
-import ./wedding/units { Minutes, Money, Span }
+import ./wedding/units { Money, Span }
 
 // Names come from the plan's file, and mustn't be able to control the terminal.
 fn line(text: Str) -> Text { printf.replace_control_chars(text) + "\n" }
@@ -110,7 +110,7 @@ fn describe_breach(breach: Breach) -> Text {
 }
 
 pub fn delays(plan: Plan, event: Event, outlook: Outlook) -> Text {
-  free = free_minutes(outlook.free_slack, outlook.up_to)
+  free = free_minutes(outlook.free_slack, is_at_least: outlook.free_slack == outlook.up_to)
   var text = line("{event.name} at {event.earliest}: {free} of free slack")
   text += jump_table(plan, outlook)
   for at, booking in plan.bookings {
@@ -121,8 +121,8 @@ pub fn delays(plan: Plan, event: Event, outlook: Outlook) -> Text {
 }
 
 // There may be more than the most that was tried.
-fn free_minutes(minutes: Int, up_to: Minutes) -> Text {
-  if minutes == up_to { "at least {minutes} min" } else { "{minutes} min" }
+fn free_minutes(minutes: Int, is_at_least: Bool) -> Text {
+  if is_at_least { "at least {minutes} min" } else { "{minutes} min" }
 }
 
 // The empty first column indents the table.
@@ -158,12 +158,12 @@ fn advice(vendor: Str, window: Window) -> Text {
   )
 }
 
-pub fn late_day(late: LateDay, spare: [Spare], up_to: Minutes) -> Text {
+pub fn late_day(late: LateDay, spare: [Spare]) -> Text {
   var text = day(late.plan, late.quote) + line("As planned: {money(late.planned_total)}")
   if not spare.is_empty() { text += "\n" }
   for free in spare {
     text += line(
-      "{late.plan.events[free.event].name}: {free_minutes(free.minutes, up_to)} to spare"
+      "{late.plan.events[free.event].name}: {free_minutes(free.minutes, free.is_at_least)} to spare"
     )
   }
 

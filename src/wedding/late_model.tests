@@ -10,7 +10,7 @@ import ./outlook { Impossible }
 import ./plan { Draft, Plan, Problem }
 import ./spare { time_to_spare }
 import ./timeline { Delay }
-import ./units { Money, Time }
+import ./units { Money, Step, Time }
 
 // A wedding and what has happened to it. Each delay or length is an event's name and some minutes.
 pub data Story { draft: Draft, delays: List<(Text, Int)>, lengths: List<(Text, Int)>, now: Int? }
@@ -58,15 +58,17 @@ fn Story.events_left(self) -> List<Text> {
   left.sorted().sorted_by(name => planned[name].0)
 }
 
-// Each event's name, and how many minutes it has to spare.
-pub fn Story.time_to_spare(self, up_to: Int) -> List<(Text, Int)> {
+// Each event's name, how many minutes it has to spare, and whether that's "at least".
+pub fn Story.time_to_spare(self, up_to: Int, step: Int) -> List<(Text, Int, Bool)> {
   total = @day().total() else return []
   times = @times()
   @events_left().map(name => {
     minutes = times[name].1 - times[name].0
     var free = 0
     while free < up_to and @with_length(name, minutes + free + 1).costs_at_most(total) { free += 1 }
-    (name, free)
+    var rounded = 0
+    while rounded + step <= free { rounded += step }
+    (name, rounded, free == up_to)
   })
 }
 
@@ -175,14 +177,16 @@ test "with no delay or length, a late day is the day that was planned" (seed: u6
   expect_same_day(day.plan, day.quote, planned)
 }
 
-test "time to spare matches the model" (seed: u64) {
+test "time to spare matches the model" (seed: u64, step: Step) {
   set_time_limit(120s)
   story = random_story(seed)
   if not story.has_late_day() { return }
   day = story.late_day()
-  expect time_to_spare(day, 60)
-      .map(spare => (day.plan.events[spare.event].name, Int(spare.minutes)))
-    == story.time_to_spare(60)
+  for tried in [1, step] {
+    expect time_to_spare(day, 60, tried)
+        .map(spare => (day.plan.events[spare.event].name, Int(spare.minutes), spare.is_at_least))
+      == story.time_to_spare(60, tried)
+  }
 }
 
 // Few random stories call for cuts, so each test tries several.

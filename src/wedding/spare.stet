@@ -7,10 +7,13 @@ pub module
 
 import ./late { LateDay, Length, with_length }
 import ./timeline { EventId }
-import ./units { Minutes, Money }
+import ./units { Minutes, Money, Step }
 
-// If `minutes` is the most that was tried, there may be more.
-pub data Spare { event: EventId, minutes: Minutes }
+pub data Spare {
+  event: EventId,
+  minutes: Minutes,   // Rounded down to a multiple of the step.
+  is_at_least: Bool,  // Every minute that was tried is free, so there may be more.
+}
 
 // Whether an event can run `extra` minutes longer, with no higher total and no hard curfew passed.
 pub spec fn can_run_longer(day: LateDay, event: EventId, extra: Minutes) -> Bool {
@@ -21,26 +24,35 @@ pub spec fn can_run_longer(day: LateDay, event: EventId, extra: Minutes) -> Bool
 }
 
 // Lists each event that isn't over, by planned start and then by name. An impossible day has none.
-pub fn time_to_spare(day: LateDay, up_to: Minutes) -> List<Spare> {
+pub fn time_to_spare(day: LateDay, up_to: Minutes, step: Step = 1) -> List<Spare> {
   claim if day.quote.outcome is :possible(_) {
     result.map(spare => spare.event) == day.events_left()
   } else {
     result.is_empty()
   }
 
-  // Every minute of it is free, and one more isn't.
+  // Every minute of it is free, and one more step isn't.
   claim every spare in result {
     spare.minutes <= up_to
+      and spare.minutes % step == 0
       and every extra in 1..=spare.minutes { can_run_longer(day, spare.event, extra) }
   }
 
   claim every spare in result {
-    spare.minutes >= up_to or not can_run_longer(day, spare.event, spare.minutes + 1)
+    spare.minutes + step > up_to or any extra in spare.minutes + 1..=spare.minutes + step {
+      not can_run_longer(day, spare.event, extra)
+    }
+  }
+
+  claim every spare in result {
+    spare.is_at_least == every extra in 1..=up_to { can_run_longer(day, spare.event, extra) }
   }
 
   :possible(bill) = day.quote.outcome else return []
-  day.events_left()
-    .map(event => Spare { event, minutes: free_minutes(day, event, bill.total, up_to) })
+  day.events_left().map(event => {
+    free = free_minutes(day, event, bill.total, up_to)
+    Spare { event, minutes: free - free % step, is_at_least: free == up_to }
+  })
 }
 
 // Giving an event a longer length, within its time to spare, makes a day that's possible and costs
@@ -48,13 +60,14 @@ pub fn time_to_spare(day: LateDay, up_to: Minutes) -> List<Spare> {
 pub proof fn spare_time_is_free(
   day: LateDay,
   up_to: Minutes,
+  step: Step,
   at: Size,
   given: Length,
   longer: LateDay,
 ) {
   require longer.adds_lengths(day, [given])
 
-  claim if time_to_spare(day, up_to) returns listed
+  claim if time_to_spare(day, up_to, step) returns listed
       and listed.get(at) is some(spare)
       and spare.event == given.event
       and day.minutes[spare.event] < given.minutes <= day.minutes[spare.event] + spare.minutes {

@@ -1,7 +1,7 @@
 import ./contract { CurfewFee }
 import ./late { Length, Progress }
 import ./plan { Draft, DraftEvent, Plan }
-import ./samples { dance, evening }
+import ./samples { dance, drinks, evening }
 import ./timeline { Delay }
 import ./units { Time, minutes_per_week }
 
@@ -58,4 +58,19 @@ test "time to spare ends at the first rise, even if the bill falls again" {
 test "the limit of a week doesn't end the time to spare" {
   draft = Draft { events: [lone("fair", 0, minutes_per_week)] }
   expect listed(draft, up_to: minutes_per_week) == ["fair 10080"]
+}
+
+test "a step rounds time to spare down, and keeps whether there may be more" {
+  // The drinks have 15 minutes to spare.
+  (up_to, step, minutes, is_at_least) = each(
+    (120, 5, 15, false),
+    (120, 4, 12, false),
+    (120, 60, 0, false),
+    (16, 10, 10, false),
+    (15, 10, 10, true),
+    (9, 10, 0, true),
+  )
+
+  day = LateDay.of(Plan.of(evening()), Progress {})
+  expect time_to_spare(day, up_to, step)[0] == Spare { event: drinks, minutes, is_at_least }
 }

@@ -13,6 +13,9 @@ pub type Price = Money where 0 <= it <= 1_000_000_000
 
 pub type Money = Decimal(2)
 
+// A late day's advice is rounded to a multiple of this many minutes.
+pub type Step = Int where 1 <= it <= 60
+
 // A time on the clock, counted in minutes from the midnight that begins the wedding day. It's
 // written as "18:30", or as "00:30+1" on the day after.
 pub data Time { minute: Int }
