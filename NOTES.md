@@ -3,7 +3,7 @@
 ## Open questions
 `--step` is to round every cut up, which would sometimes break rule 9 or 10. Those rules are kept, so a cut isn't always a multiple of the step. Are these the answers that you want?
 - A cut that would be rounded below the event's shortest, or into the past, stops at that limit. With `--step 10`, a dinner that can lose only 15 minutes is cut by 15, and not by 20.
-- A shorter day can cost more, as when a vendor's span parts in two. If the rounded cuts would cost more than a possible day does uncut, all the cuts are given to the minute, as with no step.
+- A shorter day can cost more, as when a cut parts two spans that the delay had joined. If the rounded cuts would cost more than a possible day does uncut, all the cuts are given to the minute, as with no step.
 - Rounded cuts that cost no more than the uncut day break neither rule, so they're advised even if they miss the goal, or save nothing. Should those be given to the minute too?
 
 ## Rules that must always hold

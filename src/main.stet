@@ -139,7 +139,7 @@ fn late(take plan: Plan, options: LateOptions) -> Answer {
 
   text = report.late_day(day, time_to_spare(day, options.up_to, options.step))
     + "\n"
-    + report.cuts(day, advise_cuts(day))
+    + report.cuts(day, advise_cuts(day, options.step))
   Answer { text, exit: exit_for(day.quote) }
 }
 

@@ -640,6 +640,86 @@ test "a step rounds each time to spare down, even one that's a lower bound" with
   })
 }
 
+test "a step rounds the cuts up, and the last step counts" with scenarios {
+  expected = """
+    Total: 23,480.00, which is 480.00 over the budget of 23,000.00
+    As planned: 21,745.00
+
+    ceremony: 0 min to spare
+    cocktails: 0 min to spare
+    dinner: 0 min to spare
+    first dance: 5 min to spare
+    party: 5 min to spare
+    ride home: 5 min to spare
+
+    Cut cocktails by 20 min, to 40
+    Cut dinner by 5 min, to 95
+    With these cuts: 21,745.00
+
+    """
+  unrounded = expected
+    .replace(": 0 min", ": 2 min")
+    .replace(": 5 min", ": 7 min")
+    .replace("5 min, to 95", "3 min, to 97")
+  with_evening(() => {
+    answer = late_garden("--delay ceremony=33 --now 16:35 --step 5")
+    expect answer.exit_code == 0 and answer.stdout.ends_with(expected)
+    expect rows(answer).has("ceremony 16:33 to 17:13 33 min late")
+
+    exact = late_garden("--delay ceremony=33 --now 16:35 --step 5 --step 1")
+    expect exact.stdout.ends_with(unrounded)
+    expect exact == late_garden("--delay ceremony=33 --now 16:35")
+  })
+}
+
+test "a step doesn't round a length that was given" with scenarios {
+  expected = """
+    Total: 23,480.00, which is 480.00 over the budget of 23,000.00
+    As planned: 21,745.00
+
+    dinner: 0 min to spare
+    first dance: 0 min to spare
+    party: 0 min to spare
+    ride home: 0 min to spare
+
+    Cut party by 30 min, to 130
+    With these cuts: 21,970.00
+
+    """
+  with_evening(() => {
+    answer = late_garden("--length dinner=123 --now 19:00 --step 10")
+    expect answer.stdout.ends_with(expected) and rows(answer).has("dinner 18:00 to 20:03")
+    expect rows(late_garden("--length dinner=123 --now 19:00")).has("Cut party by 23 min, to 137")
+  })
+}
+
+test "an impossible day stays so with a step" with scenarios {
+  rounded = """
+    Cut cocktails by 20 min, to 40
+    Cut dinner by 15 min, to 85
+    Cut party by 35 min, to 125
+    With these cuts: 22,210.00
+    """
+  (delay, advice) = each((88, rounded), (151, "No cuts can make the day possible"))
+  with_evening(() => {
+    answer = late_garden("--delay ceremony={delay} --step 5")
+    expect answer.exit_code == 1 and answer.stdout.contains("\nImpossible")
+    expect answer.stdout.ends_with("\nAs planned: 21,745.00\n\n{advice}\n")
+  })
+}
+
+test "the total with the cuts is for the rounded ones" with scenarios {
+  plan = `{"events": [{"name": "party", "at": "20:00", "minutes": 120, "shortest_minutes": 60}],`
+    + `"contracts": [{"vendor": "band", "events": ["party"], "base_price": 1000,`
+    + `"included_minutes": 60, "overtime": {"block_minutes": 10, "block_price": 50}}]}`
+  (step, to, total) = each((7, 113, "1,300.00"), (20, 100, "1,250.00"))
+  with_evening(() => {
+    printed = run_command("late - --delay party=7 --step {step}", input: plan).stdout
+    expect printed.contains("\nTotal: 1,350.00\nAs planned: 1,300.00\n")
+    expect printed.ends_with("\n\nCut party by {step} min, to {to}\nWith these cuts: {total}\n")
+  })
+}
+
 test "a step is a whole number from 1 to 60, and only late takes one" with scenarios {
   with_evening(() => {
     for command in [
@@ -684,7 +764,7 @@ test "late prints the model's total, time to spare and cuts" (seed: u64) with sc
       )) => "{name}: {if is_at_least { "at least " } else { "" }}{free} min to spare"
     )
 
-    (cuts, total) = story.cuts() else {
+    (cuts, total) = story.cuts(1) else {
       expect answer.stdout.ends_with("\n\nNo cuts can make the day possible\n")
       return
     }

@@ -11,7 +11,7 @@ import ./late {
   LateDay, Length, Progress, ends_after_week, late_quote, replace_lengths, with_length,
 }
 import ./timeline { EventId, is_schedule_with, none_starts_later, schedule_with }
-import ./units { Money, Span }
+import ./units { Money, Span, Step }
 
 pub type Advice =
   | no_cuts
@@ -41,8 +41,28 @@ pub spec fn goal_of(day: LateDay) -> Money? {
   max(day.planned_total, try day.total_with(shortest_lengths(day)))
 }
 
+// Each cut is rounded up to a multiple of `step`, or as near to that as its event may be cut.
+// If the rounded cuts would cost more than making none, they're all left unrounded.
+//
 // The cuts may not be the cheapest, or the fewest minutes.
-pub fn advise_cuts(day: LateDay) -> Advice {
+pub fn advise_cuts(day: LateDay, step: Step = 1) -> Advice {
+  exact = exact_cuts(day)
+  :cuts(lengths, _) = exact else return exact
+  rounded = lengths.map(cut => round_cut(day, cut, step))
+  minutes = replace_lengths(day.plan, day.progress.lengths + rounded)
+  total = day.total_with(minutes) else panic("deeper cuts pass no more hard curfews")
+  if day.quote.outcome is :possible(uncut) and total > uncut.total { return exact }
+  :cuts(rounded, total)
+}
+
+fn round_cut(day: LateDay, cut: Length, step: Step) -> Length {
+  uncut = day.minutes[cut.event]
+  lost = (uncut - cut.minutes).round_up(step)
+  Length { event: cut.event, minutes: max(uncut - lost, shortest_length(day, cut.event)) }
+}
+
+// The advice to the minute.
+fn exact_cuts(day: LateDay) -> Advice {
   // Cuts are advised just when the day misses the goal, and they meet it.
   claim match goal_of(day) {
     none => result is :cannot_be_saved

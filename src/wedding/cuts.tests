@@ -12,9 +12,9 @@ fn with_shortest(shortest_dinner: Int, shortest_dance: Int) -> Draft {
   draft
 }
 
-fn advised(draft: Draft, progress: Progress) -> Text {
+fn advised(draft: Draft, progress: Progress, step: Step = 1) -> Text {
   day = LateDay.of(Plan.of(draft), progress)
-  match advise_cuts(day) {
+  match advise_cuts(day, step) {
     :no_cuts => "no cuts"
     :cannot_be_saved => "can't be saved"
     :cuts(lengths, total) =>
@@ -90,4 +90,49 @@ test "no cuts are advised if the shortest day would cost more than the uncut one
   draft.contracts[0].release_gap_minutes = 5
   draft.events[0].shortest_minutes = 5
   expect advised(draft, Progress { delays: [Delay { event: 0, minutes: 6 }] }) == "no cuts"
+}
+
+test "a step rounds the minutes cut up, and cuts no other event" {
+  expect advised(with_shortest(0, 0), late_dinner(15), step: 5) == "dinner 105, 10000.00"
+  expect advised(with_shortest(0, 0), late_dinner(15), step: 7) == "dinner 99, 10000.00"
+}
+
+test "a rounded cut stops at the event's shortest, and the others are still rounded" {
+  expect advised(with_shortest(100, 0), late_dinner(15), step: 60) == "dinner 100, 10000.00"
+  expect advised(with_shortest(100, 0), late_dinner(30), step: 15)
+    == "dinner 100, dance 165, 10000.00"
+}
+
+test "a rounded cut doesn't end an event before now" {
+  expect advised(with_shortest(0, 0), late_dinner(15, now: 1197), step: 10)
+    == "dinner 102, 10000.00"
+  expect advised(with_shortest(0, 0), late_dinner(15, now: 1201), step: 10)
+    == "dinner 106, dance 170, 10000.00"
+}
+
+// The plan costs 5,150. With "in" 15 minutes late, the first vendor's spans join, and a cut of 3
+// avoids the second's fee. One of 10 also parts the spans again, which adds a block of 150.
+fn rides_that_part(fee: Money) -> Draft {
+  var draft = two_rides()
+  draft.events[0].minutes = 30
+  draft.events[1].at = Time { minute: 945 }
+  draft.contracts[0].included_minutes = 30
+  draft.contracts[1].curfew_fees = [CurfewFee { after: Time { minute: 942 }, price: fee }]
+  draft
+}
+
+test "cuts are left unrounded just if rounding them would cost more than making none" {
+  late = Progress { delays: [Delay { event: 0, minutes: 15 }] }
+  expect advised(rides_that_part(fee: 149), late, step: 5) == "in 25, 5150.00"
+  expect advised(rides_that_part(fee: 149), late, step: 10) == "in 27, 5150.00"
+  expect advised(rides_that_part(fee: 150), late, step: 10) == "in 20, 5300.00"
+  expect advised(rides_that_part(fee: 151), late, step: 10) == "in 20, 5300.00"
+}
+
+test "the rounded cuts that save an impossible day are advised, whatever they cost" {
+  var draft = rides_that_part(fee: 1)
+  draft.contracts[1].hard_curfew = Time { minute: 944 }
+  late = Progress { delays: [Delay { event: 0, minutes: 15 }] }
+  expect advised(draft, late) == "in 27, 5150.00"
+  expect advised(draft, late, step: 10) == "in 20, 5300.00"
 }

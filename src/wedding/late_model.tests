@@ -91,7 +91,22 @@ fn Story.at_shortest(self, left: [Text]) -> Story {
 }
 
 // The lengths to cut events to, and the total with them. It's none if no cuts can save the day.
-pub fn Story.cuts(self) -> (List<(Text, Int)>, Money)? {
+pub fn Story.cuts(self, step: Int) -> (List<(Text, Int)>, Money)? {
+  exact = try @exact_cuts()
+  uncut = @times()
+  shortest = @at_shortest(@events_left()).times()
+  var rounded = copy exact.0
+  for edit cut in rounded {
+    (full, least) = (uncut[cut.0].1 - uncut[cut.0].0, shortest[cut.0].1 - shortest[cut.0].0)
+    while (full - cut.1) % step != 0 and cut.1 > least { cut.1 -= 1 }
+  }
+
+  after = Story { ..self, lengths: @lengths + rounded }
+  total = after.day().total() else panic("a shorter day is possible too")
+  if @day().total() is some(before) and total > before { exact } else { (rounded, total) }
+}
+
+fn Story.exact_cuts(self) -> (List<(Text, Int)>, Money)? {
   left = @events_left()
   planned = model_day(@draft, []).total() else panic("the plan is possible")
   goal = max(planned, try @at_shortest(left).day().total())
@@ -194,31 +209,43 @@ fn late_stories(seed: u64) -> List<Story> {
   List.filled_by(8, at => random_story(seed +% u64(2 * at))).filter(story => story.has_late_day())
 }
 
-test "the cuts match the model" (seed: u64) {
-  set_time_limit(120s)
-  for story in late_stories(seed) {
-    day = story.late_day()
-    match advise_cuts(day) {
-      :cannot_be_saved => expect story.cuts() is none
-      :no_cuts => expect story.cuts() is some((cuts, _)) and cuts.is_empty()
-      :cuts(lengths, total) => {
-        named = lengths.map(cut => (day.plan.events[cut.event].name, Int(cut.minutes)))
-        expect not named.is_empty() and story.cuts() == (named, total)
-      }
+fn expect_models_cuts(story: Story, step: Step) {
+  day = story.late_day()
+  match advise_cuts(day, step) {
+    :cannot_be_saved => expect story.cuts(step) is none
+    :no_cuts => expect story.cuts(step) is some((cuts, _)) and cuts.is_empty()
+    :cuts(lengths, total) => {
+      named = lengths.map(cut => (day.plan.events[cut.event].name, Int(cut.minutes)))
+      expect not named.is_empty() and story.cuts(step) == (named, total)
     }
   }
 }
 
+test "the cuts match the model" (seed: u64) {
+  set_time_limit(120s)
+  for story in late_stories(seed) { expect_models_cuts(story, 1) }
+}
+
+test "rounded cuts match the model" (seed: u64, step: Step) {
+  set_time_limit(120s)
+  for story in late_stories(seed) { expect_models_cuts(story, step) }
+}
+
 test "the advised lengths, given back, make the advised total and leave the past alone" (
   seed: u64,
+  drawn: Step,
 ) {
+  step: Step = each(1, drawn)
   for story in late_stories(seed) {
     day = story.late_day()
-    :cuts(lengths, total) = advise_cuts(day) else continue
+    :cuts(lengths, total) = advise_cuts(day, step) else continue
     after =
       LateDay.of(day.plan, Progress { ..day.progress, lengths: day.progress.lengths + lengths })
     expect after.quote.outcome is :possible(bill) and bill.total == total
-    if day.quote.outcome is :possible(uncut) { expect total < uncut.total }
+    if day.quote.outcome is :possible(uncut) {
+      expect if step == 1 { total < uncut.total } else { total <= uncut.total }
+    }
+
     now = story.now else continue
     for id, was in day.quote.times {
       time = after.quote.times[id]
