@@ -2,9 +2,9 @@
 
 import json
 import server/scenarios { CommandResult, run_command, write_file }
-import ./wedding/late_model { random_story }
+import ./wedding/late_model { Story, random_story }
 import ./wedding/model { model_day, random_delays, random_draft }
-import ./wedding/units { Time }
+import ./wedding/units { Step, Time }
 
 // wedding/samples.tests describes this plan.
 const evening: Str = embed "../test/evening.json"
@@ -734,13 +734,20 @@ test "a step is a whole number from 1 to 60, and only late takes one" with scena
   })
 }
 
-test "late prints the model's total, time to spare and cuts" (seed: u64) with scenarios {
-  set_time_limit(120s)
-  story = random_story(seed)
+fn late_command(story: Story) -> Text {
   var command = "late - --up-to 30"
   for (name, minutes) in story.delays { command += " --delay {name}={minutes}" }
   for (name, minutes) in story.lengths { command += " --length {name}={minutes}" }
   if story.now is some(minute) { command += " --now {Time { minute }}" }
+  command
+}
+
+test "late prints the model's total, time to spare and cuts" (seed: u64, drawn: Step)
+    with scenarios {
+  set_time_limit(120s)
+  story = random_story(seed)
+  (option, step) = each(("", 1), (" --step {drawn}", Int(drawn)))
+  command = late_command(story) + option
   with_evening(() => {
     answer = run_command(command, input: json.encode(story.draft))
     if not story.has_late_day() {
@@ -756,15 +763,16 @@ test "late prints the model's total, time to spare and cuts" (seed: u64) with sc
       expect answer.exit_code == 1 and not answer.stdout.contains("Total")
     }
 
-    expect rows(answer).filter(row => row.ends_with("to spare")) == story.time_to_spare(30, 1).map(
-      ((
-        name,
-        free,
-        is_at_least,
-      )) => "{name}: {if is_at_least { "at least " } else { "" }}{free} min to spare"
-    )
+    expect rows(answer).filter(row => row.ends_with("to spare"))
+      == story.time_to_spare(30, step).map(
+        ((
+          name,
+          free,
+          is_at_least,
+        )) => "{name}: {if is_at_least { "at least " } else { "" }}{free} min to spare"
+      )
 
-    (cuts, total) = story.cuts(1) else {
+    (cuts, total) = story.cuts(step) else {
       expect answer.stdout.ends_with("\n\nNo cuts can make the day possible\n")
       return
     }
@@ -779,4 +787,39 @@ test "late prints the model's total, time to spare and cuts" (seed: u64) with sc
 
     expect answer.stdout.ends_with("\n{last}\n")
   })
+}
+
+test "a step changes only the figures in the advice, and only to the safe side" (
+  seed: u64,
+  step: Step,
+) with scenarios {
+  set_time_limit(120s)
+  story = random_story(seed)
+  input = json.encode(story.draft)
+  with_evening(() => {
+    exact = run_command(late_command(story), input: input)
+    rounded = run_command("{late_command(story)} --step {step}", input: input)
+    expect rounded.exit_code == exact.exit_code and rounded.stderr == exact.stderr
+    (before, after) = (exact.stdout.lines(), rounded.stdout.lines())
+    expect after.size == before.size
+    for at, was in before {
+      line = after[at]
+      if was.starts_with("Cut ") {
+        expect wording(line) == wording(was) and figure(line) >= figure(was)
+      } else if was.ends_with(" to spare") {
+        expect wording(line) == wording(was) and figure(line) <= figure(was)
+      } else if was.starts_with("With these cuts: ") {
+        expect line.starts_with("With these cuts: ")
+      } else {
+        expect line == was
+      }
+    }
+  })
+}
+
+fn wording(line: Str) -> Text { line.words().filter(word => word.to_int() is none).join(" ") }
+
+// The first number in a line of advice.
+fn figure(line: Str) -> Int {
+  line.words().filter_map(word => word.to_int()).first() else panic("advice has a figure")
 }

@@ -61,3 +61,9 @@ sed 's/"minutes": 5/&, "shortest_minutes": 1/' long.json > cuttable.json
 [ "$(grep -c '^Cut e[0-4] by 4 min, to 1$' out)" = 5 ]
 [ "$(grep -c '^Cut ' out)" = 5 ]
 grep -qx 'With these cuts: 4,000.00' out
+
+# None of them can lose more than 4 minutes, and 10 to spare isn't a quarter of an hour.
+"$PROGRAM" late cuttable.json --delay e0=30 --step 15 > out
+[ "$(grep -c ': 0 min to spare' out)" = 200 ]
+[ "$(grep -c '^Cut e[0-4] by 4 min, to 1$' out)" = 5 ]
+grep -qx 'With these cuts: 4,000.00' out
