@@ -36,6 +36,13 @@ pub spec fn is_same_until(now: Int, a: Span, b: Span) -> Bool {
   min(a.start, now) == min(b.start, now) and min(a.end, now) == min(b.end, now)
 }
 
+// Whether these cut the same events as `needed`, in the same order, and each by as much or more.
+pub spec fn are_as_deep(cuts: [Length], needed: [Length]) -> Bool {
+  cuts.size == needed.size and every at, cut in cuts {
+    cut.event == needed[at].event and cut.minutes <= needed[at].minutes
+  }
+}
+
 // The most that the day should cost. It's none if the day is impossible at its shortest.
 pub spec fn goal_of(day: LateDay) -> Money? {
   max(day.planned_total, try day.total_with(shortest_lengths(day)))
@@ -46,19 +53,102 @@ pub spec fn goal_of(day: LateDay) -> Money? {
 //
 // The cuts may not be the cheapest, or the fewest minutes.
 pub fn advise_cuts(day: LateDay, step: Step = 1) -> Advice {
+  // A step doesn't change whether there are cuts, or which events they're to, or make one smaller.
+  claim match exact_cuts(day) {
+    :cuts(needed, _) => result is :cuts(listed, _) and are_as_deep(listed, needed)
+    else => result == exact_cuts(day)
+  }
+
+  claim if step == 1 { result == exact_cuts(day) }
+
+  // The cuts are all rounded, unless that would cost more than making none.
+  claim if exact_cuts(day) is :cuts(needed, _) {
+    rounded = round_cuts(day, needed, step)
+    day.total_with(minutes_after(day, rounded)) is some(with_rounded)
+      and if day.quote.outcome is :possible(uncut) and with_rounded > uncut.total {
+        result == exact_cuts(day)
+      } else {
+        result == :cuts(rounded, with_rounded)
+      }
+  }
+
+  claim if result is :cuts(_, advised) and day.quote.outcome is :possible(uncut) {
+    advised <= uncut.total
+  }
+
+  claim if result is :cuts(listed, _) {
+    every cut in listed { may_cut(day, cut.event, cut.minutes) }
+  }
+
+  // Giving the lengths back makes a possible day, with exactly the advised total.
+  claim if result is :cuts(listed, advised) {
+    every after: LateDay {
+      if after.adds_lengths(day, listed) {
+        after.quote.outcome is :possible(bill) and bill.total == advised
+      }
+    }
+  }
+
   exact = exact_cuts(day)
   :cuts(lengths, _) = exact else return exact
-  rounded = lengths.map(cut => round_cut(day, cut, step))
-  minutes = replace_lengths(day.plan, day.progress.lengths + rounded)
-  total = day.total_with(minutes) else panic("deeper cuts pass no more hard curfews")
+  rounded = round_cuts(day, lengths, step)
+  prove if step == 1 { rounded == lengths }
+  proof given_back(day, rounded)
+  proof given_back(day, lengths)
+
+  // So the panic below can't happen.
+  prove if day.total_with(minutes_after(day, rounded)) returns priced { priced is not none } by {
+    deeper_cuts_stay_possible(day, rounded, lengths)
+  }
+
+  total =
+    day.total_with(minutes_after(day, rounded)) else panic("deeper cuts pass no more hard curfews")
   if day.quote.outcome is :possible(uncut) and total > uncut.total { return exact }
   :cuts(rounded, total)
 }
 
+fn round_cuts(day: LateDay, cuts: [Length], step: Step) -> List<Length> {
+  proved require every cut in cuts { may_cut(day, cut.event, cut.minutes) }
+
+  claim result.size == cuts.size
+    and every at, cut in cuts { result[at] == round_cut(day, cut, step) }
+
+  cuts.map(cut => round_cut(day, cut, step))
+}
+
 fn round_cut(day: LateDay, cut: Length, step: Step) -> Length {
+  proved require may_cut(day, cut.event, cut.minutes)
+
+  // It's the next multiple of the step, or else the deepest cut that's allowed.
+  claim result.event == cut.event and may_cut(day, cut.event, result.minutes)
+  claim result.minutes <= cut.minutes and every length in result.minutes + 1..=cut.minutes {
+    (day.minutes[cut.event] - length) % step != 0
+  }
+
+  claim (day.minutes[cut.event] - result.minutes) % step == 0
+    or not may_cut(day, cut.event, result.minutes - 1)
+
   uncut = day.minutes[cut.event]
   lost = (uncut - cut.minutes).round_up(step)
   Length { event: cut.event, minutes: max(uncut - lost, shortest_length(day, cut.event)) }
+}
+
+spec fn are_minutes_after(minutes: [Size], day: LateDay, cuts: [Length]) -> Bool {
+  minutes.size == day.minutes.size and every id, length in minutes {
+    length == (cuts.last_where(cut => cut.event == id)?.minutes else day.minutes[id])
+  }
+}
+
+// How long each event is, once these cuts are made.
+fn minutes_after(day: LateDay, cuts: [Length]) -> List<Size> {
+  require every cut in cuts { cut.event < day.minutes.size }
+
+  claim never panics
+  claim are_minutes_after(result, day, cuts)
+
+  var minutes = copy day.minutes
+  for cut in cuts { minutes[cut.event] = cut.minutes }
+  minutes
 }
 
 // The advice to the minute.
@@ -81,13 +171,8 @@ fn exact_cuts(day: LateDay) -> Advice {
     every cut in listed { may_cut(day, cut.event, cut.minutes) }
   }
 
-  // Giving the lengths back makes a possible day, with exactly the advised total.
   claim if result is :cuts(listed, advised) {
-    every after: LateDay {
-      if after.adds_lengths(day, listed) {
-        after.quote.outcome is :possible(bill) and bill.total == advised
-      }
-    }
+    day.total_with(minutes_after(day, listed)) == advised
   }
 
   shortest = shortest_lengths(day)
@@ -105,11 +190,9 @@ fn exact_cuts(day: LateDay) -> Advice {
     length == day.minutes[id] or any cut in lengths { cut.event == id }
   }
 
-  prove every after: LateDay {
-    if after.adds_lengths(day, lengths) { after.minutes == kept }
-  } by {
-    given_back(day, lengths, kept, after)
-  }
+  prove are_minutes_after(kept, day, lengths)
+  prove minutes_after(day, lengths) returns _
+  prove minutes_after(day, lengths) == kept
 
   :cuts(lengths, total)
 }
@@ -148,11 +231,11 @@ pub proof fn cut_day_ends_within_week(day: LateDay, cuts: [Length], given: Progr
 }
 
 // If a day is said to be beyond saving, it's impossible with any cuts that are allowed.
-pub proof fn no_cuts_would_save_it(day: LateDay, cuts: [Length], after: LateDay) {
+pub proof fn no_cuts_would_save_it(day: LateDay, step: Step, cuts: [Length], after: LateDay) {
   require after.adds_lengths(day, cuts)
   require every cut in cuts { may_cut(day, cut.event, cut.minutes) }
 
-  claim if advise_cuts(day) returns :cannot_be_saved { after.quote.outcome is :impossible(_) }
+  claim if advise_cuts(day, step) returns :cannot_be_saved { after.quote.outcome is :impossible(_) }
 
   prove every id, length in after.minutes { length == day.minutes[id] or may_cut(day, id, length) }
 

@@ -81,6 +81,19 @@ pub proof fn spare_time_is_free(
   }
 }
 
+// A step keeps the same events, makes no time to spare larger, and doesn't change which may have
+// more.
+pub proof fn step_adds_no_time_to_spare(day: LateDay, up_to: Minutes, step: Step) {
+  claim if time_to_spare(day, up_to, 1) returns exact
+      and time_to_spare(day, up_to, step) returns rounded {
+    rounded.size == exact.size and every at, spare in rounded {
+      spare.event == exact[at].event
+        and spare.minutes <= exact[at].minutes < spare.minutes + step
+        and spare.is_at_least == exact[at].is_at_least
+    }
+  }
+}
+
 fn free_minutes(day: LateDay, event: EventId, total: Money, up_to: Minutes) -> Minutes {
   proved require event < day.minutes.size
   proved require day.quote.outcome is :possible(bill) and bill.total == total

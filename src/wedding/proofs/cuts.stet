@@ -36,12 +36,45 @@ proof fn longer_stays_impossible(day: LateDay, shorter: [Size], longer: [Size]) 
   }
 }
 
-proof fn given_back(day: LateDay, lengths: [Length], kept: [Size], after: LateDay) {
-  require after.adds_lengths(day, lengths) and kept.size == day.minutes.size
-  require every cut in lengths { cut.event < kept.size and cut.minutes == kept[cut.event] }
-  require every id, length in kept {
-    length == day.minutes[id] or any cut in lengths { cut.event == id }
+proof fn deeper_cuts_stay_possible(day: LateDay, deeper: [Length], cuts: [Length]) {
+  require are_as_deep(deeper, cuts) and every cut in cuts { cut.event < day.minutes.size }
+
+  claim if minutes_after(day, cuts) returns longer
+      and minutes_after(day, deeper) returns shorter
+      and day.total_with(longer) returns some(_)
+      and day.total_with(shorter) returns total {
+    total is not none
   }
 
-  claim after.minutes == kept
+  if minutes_after(day, cuts) returns longer and minutes_after(day, deeper) returns shorter {
+    prove every id, length in shorter { length <= longer[id] }
+    longer_stays_impossible(day, shorter, longer)
+  }
+}
+
+proof fn given_back(day: LateDay, cuts: [Length]) {
+  require every cut in cuts { cut.event < day.minutes.size }
+
+  claim if minutes_after(day, cuts) returns minutes {
+    every after: LateDay {
+      if after.adds_lengths(day, cuts) { after.minutes == minutes }
+    }
+  }
+
+  prove every id in 0..day.minutes.size {
+    (day.progress.lengths + cuts).last_where(cut => cut.event == id)
+      == (cuts.last_where(cut => cut.event == id)
+        else day.progress.lengths.last_where(cut => cut.event == id))
+  } by {
+    last_of_joined(day.progress.lengths, cuts, id)
+  }
+}
+
+proof fn last_of_joined(first: [Length], second: [Length], id: Int) {
+  claim (first + second).last_where(cut => cut.event == id)
+    == (second.last_where(cut => cut.event == id) else first.last_where(cut => cut.event == id))
+
+  if second.find_last_where(cut => cut.event == id) is some(at) {
+    prove (first + second)[first.size + at].event == id
+  }
 }
