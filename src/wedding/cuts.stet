@@ -191,7 +191,6 @@ fn exact_cuts(day: LateDay) -> Advice {
   }
 
   prove are_minutes_after(kept, day, lengths)
-  prove minutes_after(day, lengths) returns _
   prove minutes_after(day, lengths) == kept
 
   :cuts(lengths, total)

@@ -47,7 +47,6 @@ proof fn deeper_cuts_stay_possible(day: LateDay, deeper: [Length], cuts: [Length
   }
 
   if minutes_after(day, cuts) returns longer and minutes_after(day, deeper) returns shorter {
-    prove every id, length in shorter { length <= longer[id] }
     longer_stays_impossible(day, shorter, longer)
   }
 }
@@ -59,22 +58,5 @@ proof fn given_back(day: LateDay, cuts: [Length]) {
     every after: LateDay {
       if after.adds_lengths(day, cuts) { after.minutes == minutes }
     }
-  }
-
-  prove every id in 0..day.minutes.size {
-    (day.progress.lengths + cuts).last_where(cut => cut.event == id)
-      == (cuts.last_where(cut => cut.event == id)
-        else day.progress.lengths.last_where(cut => cut.event == id))
-  } by {
-    last_of_joined(day.progress.lengths, cuts, id)
-  }
-}
-
-proof fn last_of_joined(first: [Length], second: [Length], id: Int) {
-  claim (first + second).last_where(cut => cut.event == id)
-    == (second.last_where(cut => cut.event == id) else first.last_where(cut => cut.event == id))
-
-  if second.find_last_where(cut => cut.event == id) is some(at) {
-    prove (first + second)[first.size + at].event == id
   }
 }
