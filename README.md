@@ -64,12 +64,18 @@ With these cuts: 21,745.00
 | `--length EVENT=MINUTES` | Replaces the event's length. It can be repeated, and the last for an event counts. |
 | `--now TIME` | Written like an event's `at`. An event that ends at or before it is over, so give a `--length` to one that's overrunning. |
 | `--up-to MINUTES` | The most time to spare to look for, which is 120 by default. |
+| `--step MINUTES` | Gives the advice in multiples of this, from 1 to 60. It's 1 by default. |
 
 **Call times** are the starts of a vendor's continuous spans in the plan as written. Each span keeps its start, and ends when they've packed up after all of its events. Spans that then overlap, or are less than a release gap apart, become one. None is split.
 
 **Time to spare** is how much longer one event can run, with all that it pushes, before the total rises or a hard curfew is passed. It's listed for each event that isn't over, by planned start and then by name, unless the day is impossible.
 
 **Cuts** go no lower than an event's `shortest_minutes`, and never end it before `--now`. An event that has none, is over or was given a `--length` isn't cut. The goal is a possible day that costs no more than the plan, or than the day with every event at its shortest if that's higher. A day that meets it needs no cuts. Otherwise, working back from the last event, each is kept as long as it can be with the goal still met and the earlier ones at their shortest. So cocktails are cut before dancing. **This advice may not be the cheapest, or the fewest minutes.**
+
+**A step** changes only the advice. Each time to spare is rounded down to a multiple of it. The cuts are worked out as above, and then the minutes of each are rounded up, so `--step 5` turns a cut of 3 into one of 5. `With these cuts` is the total for the rounded cuts, which may be below the goal or, since a shorter day can cost more, above it. A cut isn't a multiple of the step in two cases:
+
+- Rounding would take the event below its `shortest_minutes`, or end it before `--now`. It's then cut as far as it may be.
+- The rounded cuts would cost more than a possible day does uncut. They're then all given to the minute.
 
 The exit code is 1 if the day is impossible, even if cuts could save it. A day that would end more than a week after the wedding day begins is bad input. A plan that's impossible as written gets just the answer that `slack` gives it.
 
@@ -124,7 +130,7 @@ A hard curfew never lifts, so one of `23:30` for the day makes the next day's br
 
 ## The library
 
-It's in src/wedding/, and does no input or output. Make a `Plan` from JSON, or from a `Draft` with `Plan.of`. Then `quote` prices the day with any delays, and `outlook` gives an event's free slack, jumps and prebooking advice. `LateDay.of` prices a day that's running late, and `time_to_spare` and `advise_cuts` take that day.
+It's in src/wedding/, and does no input or output. Make a `Plan` from JSON, or from a `Draft` with `Plan.of`. Then `quote` prices the day with any delays, and `outlook` gives an event's free slack, jumps and prebooking advice. `LateDay.of` prices a day that's running late, and `time_to_spare` and `advise_cuts` take that day, and an optional `step`. A `Spare`'s `is_at_least` says that there may be more.
 
 To use it from another project, run `stet add THIS_FOLDER/src/wedding local/wedding` there. This program then runs with a copy of the example beside it.
 
@@ -185,8 +191,9 @@ And these of a late day:
 - **Its events** have the last length that they were given, or else their own, and start as soon as their planned starts, delays and links allow. It's refused just if it would end after the week, or the plan is impossible as written. It's impossible exactly when it passes a hard curfew, with the same list of who's late.
 - **Call times.** A vendor is billed without a break from each call time until they've packed up after that span's events, and no span begins at any other time. The rules above for joining spans, overtime, the other charges and the total all apply.
 - **With no delay or length,** it has the plan's own times, invoices and total.
-- **Time to spare** is listed for just the events that aren't over, if the day is possible. Running longer within it never raises the total or passes a hard curfew. One more minute does, unless it reaches the most that was tried.
-- **Cuts** are advised exactly when the day misses the goal and is possible at its shortest. If it's impossible at its shortest, no allowed cuts would save it. Given back as lengths, they make a possible day with exactly the advised total, which meets the goal, and is less than a possible day costs uncut.
+- **Time to spare** is listed for just the events that aren't over, if the day is possible. Running longer within it never raises the total or passes a hard curfew. It's a multiple of the step, and some minute of the next step does, unless that step goes beyond the most that was tried. It's marked "at least" exactly when every minute tried is free. A step never makes it larger.
+- **Cuts** are advised exactly when the day misses the goal and is possible at its shortest. If it's impossible at its shortest, no allowed cuts would save it. Given back as lengths, they make a possible day with exactly the advised total, which is no more than a possible day costs uncut. With a step of 1, that total meets the goal, and is less than the uncut one.
+- **A step** cuts the same events in the same order, and none by less. Each cut goes to the next multiple of the step, or else as far as is allowed. They're left unrounded just if rounding would cost more than a possible day does uncut.
 - **No cut** goes below an event's shortest, shortens one that was given a length, or changes anything before now. That the later events are kept as long as they can be, and the order of both lists, are only tested.
 
 The proofs cover calls that return, so they don't rule out a panic. They take the claims of Stet's own libraries as given, such as those of sorting a list or a graph.
@@ -194,15 +201,15 @@ The proofs cover calls that return, so they don't rule out a panic. They take th
 These are only tested:
 
 - A separate minute-by-minute model checks each cause of a jump, that no breach is listed twice, and the breaches with which `outlook` refuses an impossible day. It also checks the proved answers, in case a claim misstates a rule. It uses random weddings, some of which run past 06:00 or into a second night, with up to four delays at once of up to a week each, and outlooks of up to four hours. Quotes are also tried with any terms, lengths, starts and gaps that a draft can hold.
-- The model checks late days too, with random delays, lengths, shortest lengths and times for now. It finds the cuts by following the rule above, and time to spare of up to an hour.
+- The model checks late days too, with random delays, lengths, shortest lengths, steps and times for now. It finds the cuts by following the rule above, and time to spare of up to an hour.
 - Cycles, and the events that they name, are tried for every way to link four events.
 - Which times have to name their day is tried for every minute of the day, in every field that holds a time.
 - An outlook's memory is limited in tests with up to 500 spans and a day of delays.
 - A script adds the library to a new project, and runs the program above there.
-- The command's total, free slack, time to spare, cuts and exit code are compared with the model on random weddings. The rest of reading JSON, times and options, marking a total as over budget, and printing is tested on examples.
+- The command's total, free slack, time to spare, cuts and exit code are compared with the model on random weddings. There, a step is also checked to leave the exit code, the timeline and the bill as they are. The rest of reading JSON, times and options, marking a total as over budget, and printing is tested on examples.
 
 These are checked at run time:
 
-- Lengths, prices and late-night rates are checked against their limits as a value is read or made. JSON that breaks one is refused, and a caller's code that does panics. So does passing an event id that the plan doesn't have.
+- Lengths, steps, prices and late-night rates are checked against their limits as a value is read or made. JSON that breaks one is refused, and a caller's code that does panics. So does passing an event id that the plan doesn't have.
 - Each plan is checked to have put every event after those that it follows.
 - Arithmetic is checked for overflow, and a script bills the dearest plan that the limits allow. Those limits don't cover times that a caller passes straight to `schedule`, `invoice`, `saving` or `Span.minutes`, which can overflow and panic if the times are many decades from the wedding.
