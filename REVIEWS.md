@@ -1,0 +1,32 @@
+# Reviews
+
+## 2027-01-08, at 6706ccd
+
+**No bug was found.**
+
+### What was tried
+- 40,000 random weddings went through `bill`, `slack` and `late`, and agreed with a model written for this review. It compared totals, exit codes, free slack, jumps, prebooking, time to spare and cuts, with random delays, lengths, steps and times for now. The advised lengths were also given back.
+- Those weddings seldom have a shorter day that costs more, so that was tried by hand, with plan R below.
+- Bad steps, times and other options. JSON that's empty, cut short, doubled, deeply nested or not UTF-8, or has a repeated or unknown field or an odd number. Names that are empty, or hold `=`, a newline or an escape. A linked file, a full disk, and the program piped into itself.
+- The library from another project, with a draft written as JSON and read back, and times for now at the ends of an Int's range.
+- Size. With 200 events and 40 vendors, `slack` and `late` each took under half a second. With 1,000 of each, 10 events for each vendor and every minute free, they took 13 s and 23 s.
+
+### For the owner to decide
+Each of these follows README.md or NOTES.md, but could cost a planner money. Plan G is the garden example with `shortest_minutes` of 40 for cocktails, 85 for dinner and 120 for the party. Plan R totals 1,150.00, and 1,300.00 with `late --delay photos=15`:
+
+```json
+{"events": [{"name": "photos", "at": "15:00", "minutes": 30, "shortest_minutes": 10},
+            {"name": "send-off", "at": "15:45", "minutes": 5}],
+ "contracts": [
+  {"vendor": "car", "events": ["photos", "send-off"], "base_price": 500, "included_minutes": 30,
+   "release_gap_minutes": 10, "overtime": {"block_minutes": 30, "block_price": 150}},
+  {"vendor": "garden", "events": ["photos"], "base_price": 500, "included_minutes": 42,
+   "overtime": {"block_minutes": 30, "block_price": 150}}]}
+```
+
+1. **A step can advise a cut that saves nothing.** `late` on R with `--delay photos=15 --step 10` cuts photos by 10, for the same 1,300.00. A cut of 3 or 5 makes it 1,150.00, and nothing says so. With a `hard_curfew` of 15:42 for the garden, the day is impossible, and the step again advises 1,300.00 where 1,150.00 would do. Should cuts be given to the minute whenever rounding misses the goal? NOTES.md asks this too.
+2. **`No cuts are advised` can hide a saving.** Give R's photos a `shortest_minutes` of 20. With `--delay photos=15`, no cuts are advised at 1,300.00, since the shortest day costs that too. Yet `--length photos=27` brings it back to the plan's 1,150.00. Should the goal be the plan's total whenever some cuts can reach it?
+3. **`--now 10:15` is the morning, even if it's typed at night.** On G with `--delay ceremony=45`, it advises cutting cocktails and dinner, for 21,745.00. At 22:15 both are over, and the advice is to cut the party by 35, for 22,150.00. README.md warns of this for an event's `at`. Should `--now` have to name its day before 13:00, as a curfew does?
+4. **An offset from UTC is read as a number of days.** Give G's venue a `hard_curfew` of `23:30+01`, as ISO 8601 writes 23:30 in Paris. It's taken as the next night, so `bill --delay dinner=30` prices the day at 23,600.00. With `23:30`, that day is impossible. Should a day with two digits be refused?
+5. **Free slack may not be free on the day, and `slack` doesn't say so.** G's dinner has 10 min of free slack, but `late --delay dinner=10` costs 60.00 more than the plan. Nor does `late` say that time to spare is for one event at a time. On G, portraits have 35 min and the ceremony 10, and using both costs 60.00. Should the output say these things?
+6. **A cut isn't always a multiple of the step, and the output doesn't say why.** On G, `--delay ceremony=45 --now 16:45 --step 10` cuts dinner by 15, to its shortest. On R with a `block_price` of 100 for the garden, `--delay photos=15 --step 10` cuts photos by 3, since 10 would cost more than no cut. Both are open questions in NOTES.md.
