@@ -173,7 +173,8 @@ fn main() {
 
 These are proved of the library, from a `Draft` to a `Quote`, an `Outlook` or a `LateDay`:
 
-- **The plan** keeps the events, lengths, links, contracts, curfews and budget that the planner wrote, and ties each contract to just the events that it names. A draft is refused for a repeated or unknown name, an event with no start, a shortest length above the event's own, a contract with no events or more than 1,000 contracts. Any other draft is refused only for a cycle, or for an event that no timing could end within the week. A plan that's accepted ends within it. That a reported cycle is real, and which fault an ill-formed draft is told of, are only tested.
+- **The plan** keeps the events, lengths, links, contracts, curfews and budget that the planner wrote, and ties each contract to just the events that it names. It ends within the week.
+- **A draft is refused** for a repeated or unknown name, an event with no start, a shortest length above the event's own, a contract with no events or more than 1,000 contracts. Any other draft is refused only for a cycle, or for an event that no timing could end within the week. That a reported cycle is real, and which fault is reported, are only tested.
 - **Each event** keeps its length, and starts as soon as its time, its delays and its links allow. With no delay, nothing moves.
 - **A timeline is impossible** exactly when it passes a hard curfew, whatever the budget. It then lists every event and vendor that's late, with the right times, and no other.
 - **A vendor's spans** cover their events, setup and packing up, and reach no further. They're split at every release gap, and nowhere else.
@@ -181,20 +182,28 @@ These are proved of the library, from a `Draft` to a `Quote`, an `Outlook` or a 
 - **The other charges** follow the contract: its base price, the late-night rate in force as each block begins, the meal breaks that each span runs past, and each curfew fee, once, if a span ends after its time and begins before its night ends.
 - **A night** ends at the first 06:00 after its rate's or fee's time. A vendor pays that rate or fee only if they're on the clock between the two.
 - **A bill** has one such invoice for each contract, and its total is the sum of their charges.
+
+These are proved of a delay to one event at a time. They price it as `bill` does, with the vendors' arrivals moved, so they say nothing of what it costs in `late`:
+
 - **Free slack.** No delay within it raises the total or passes a hard curfew. One more minute does, unless the slack reaches the longest delay that was tried.
 - **The cutoff.** Every delay before it is possible, and every one from there on is impossible, even beyond those that were tried. With no cutoff, all that were tried are possible.
 - **The jumps** are exactly the delays at which the total changes, in order and each with its total, as far as the longest delay tried or the cutoff.
 - **Prebooking** is advised for a vendor at exactly those of the same delays where another hour would be cheaper. The saving is the difference between the contract's two bills.
 
-And these of a late day:
+And these are proved of a late day:
 
-- **Its events** have the last length that they were given, or else their own, and start as soon as their planned starts, delays and links allow. It's refused just if it would end after the week, or the plan is impossible as written. It's impossible exactly when it passes a hard curfew, with the same list of who's late.
+- **Its events** have the last length that they were given, or else their own, and start as soon as their planned starts, delays and links allow.
+- **The day** is refused exactly when it would end after the week, or the plan is impossible as written. It's impossible exactly when it passes a hard curfew, with the same list of who's late.
 - **Call times.** A vendor is billed without a break from each call time until they've packed up after that span's events, and no span begins at any other time. The rules above for joining spans, overtime, the other charges and the total all apply.
 - **With no delay or length,** it has the plan's own times, invoices and total.
-- **Time to spare** is listed for just the events that aren't over, if the day is possible. Running longer within it never raises the total or passes a hard curfew. It's a multiple of the step, and some minute of the next step does, unless that step goes beyond the most that was tried. It's marked "at least" exactly when every minute tried is free. A step never makes it larger.
-- **Cuts** are advised exactly when the day misses the goal and is possible at its shortest. If it's impossible at its shortest, no allowed cuts would save it. Given back as lengths, they make a possible day with exactly the advised total, which is no more than a possible day costs uncut. With a step of 1, that total meets the goal, and is less than the uncut one.
-- **A step** cuts the same events in the same order, and none by less. Each cut goes to the next multiple of the step, or else as far as is allowed. They're left unrounded just if rounding would cost more than a possible day does uncut.
-- **No cut** goes below an event's shortest, shortens one that was given a length, or changes anything before now. That the later events are kept as long as they can be, and the order of both lists, are only tested.
+- **Time to spare** is listed for just the events that aren't over, if the day is possible. Any one event can run that much longer without raising the total or passing a hard curfew, if nothing else changes. It counts up to the first minute that isn't free, or the most that was tried, and is then rounded down to a multiple of the step. It says "at least" exactly when every minute tried is free.
+- **Cuts** are advised exactly when the day misses the goal and is possible at its shortest. If it's impossible at its shortest, no allowed cuts would save it.
+- **The advised total** is exactly what the day costs with the cuts given back as lengths, and that day is possible. If the uncut day is possible too, the cuts never cost more.
+- **With a step of 1,** the cuts meet the goal, and cost less than a possible day does uncut. With a larger step, they may miss the goal or save nothing.
+- **A step** cuts the same events, and none by less. Each cut is rounded up to a multiple of the step, or else as far as is allowed. But if that would cost more than a possible day does uncut, none is rounded.
+- **No cut** takes an event below its shortest, shortens one that was given a length, or changes any part of the timeline before now.
+
+The claims would still hold if the advice cut more than it had to. That each event is kept as long as it can be, the later ones first, is only tested. So is the order in which cuts and times to spare are listed.
 
 The proofs cover calls that return, so they don't rule out a panic. They take the claims of Stet's own libraries as given, such as those of sorting a list or a graph.
 
