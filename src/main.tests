@@ -617,6 +617,52 @@ test "late says when even every cut isn't enough" with scenarios {
   })
 }
 
+test "an event that was given a length is cut if nothing else can save the day" with scenarios {
+  (options, cuts, total) = each(
+    ("--length party=230 --now 22:45", "Cut party by 60 min, to 170", "21,805.00"),
+    ("--length party=230 --now 22:45 --step 25", "Cut party by 65 min, to 165", "21,805.00"),
+    ("--length party=230 --now 23:45", "Cut party by 5 min, to 225", "23,825.00"),
+    (
+      "--length dinner=195 --length party=137 --now 21:00",
+      "Cut dinner by 15 min, to 180\nCut party by 17 min, to 120",
+      "24,350.00",
+    ),
+  )
+
+  with_evening(() => {
+    answer = late_garden(options)
+    expect answer.exit_code == 1
+    expect answer.stdout.ends_with("\n\n{cuts}\nWith these cuts: {total}\n")
+  })
+}
+
+test "a cut to a given length can be given back after it" with scenarios {
+  with_evening(() => {
+    answer = late_garden("--length party=230 --now 22:45 --length party=170")
+    expect answer.exit_code == 0 and answer.stdout.contains("\nTotal: 21,805.00,")
+    expect answer.stdout.ends_with("\n\nNo cuts are advised\n")
+  })
+}
+
+test "a given length isn't cut into the past, or with no shortest length" with scenarios {
+  (plan, now) = each((garden_with_cuts(), "23:46"), (copy garden, "22:45"))
+  with_evening(() => {
+    answer = run_command("late - --length party=230 --now {now}", input: plan)
+    expect answer.exit_code == 1
+    expect answer.stdout.ends_with("\n\nNo cuts can make the day possible\n")
+  })
+}
+
+test "a given length is kept if the day can be possible with it, at any price" with scenarios {
+  with_evening(() => {
+    expect late_garden("--length dinner=195 --now 21:00").stdout
+      .ends_with("\n\nCut party by 35 min, to 125\nWith these cuts: 24,890.00\n")
+
+    printed = late_garden("--length party=225 --now 22:45").stdout
+    expect printed.contains("\nTotal: 23,825.00,") and printed.ends_with("\nNo cuts are advised\n")
+  })
+}
+
 test "a step rounds each time to spare down, even one that's a lower bound" with scenarios {
   expected = """
     As planned: 21,745.00
