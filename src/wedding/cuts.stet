@@ -18,17 +18,22 @@ pub type Advice =
   | cuts(lengths: List<Length>, total: Money)  // By planned start, and then by name.
   | cannot_be_saved                            // No cuts can make the day possible.
 
-// Whether an event is allowed to be cut to this length.
+// Whether an event's shortest length, and the time now, allow it to be cut to this length.
 pub spec fn may_cut(day: LateDay, event: Int, minutes: Int) -> Bool {
   0 <= event < day.minutes.size
     and day.plan.events[event].shortest_minutes is some(shortest)
     and shortest <= minutes < day.minutes[event]
-    and (every given in day.progress.lengths { given.event != event })
     and if day.progress.now is some(now) {
       day.quote.times[event].start + minutes >= now.minute
     } else {
       true
     }
+}
+
+pub spec fn keeps_given_lengths(day: LateDay, cuts: [Length]) -> Bool {
+  every cut in cuts {
+    every given in day.progress.lengths { given.event != cut.event }
+  }
 }
 
 // Whether two times for an event differ only from `now` on.
@@ -229,7 +234,8 @@ pub proof fn cut_day_ends_within_week(day: LateDay, cuts: [Length], given: Progr
   }
 }
 
-// If a day is said to be beyond saving, it's impossible with any cuts that are allowed.
+// If a day is said to be beyond saving, it's impossible with any cuts that are allowed, even to
+// events that were given a length.
 pub proof fn no_cuts_would_save_it(day: LateDay, step: Step, cuts: [Length], after: LateDay) {
   require after.adds_lengths(day, cuts)
   require every cut in cuts { may_cut(day, cut.event, cut.minutes) }
@@ -241,6 +247,15 @@ pub proof fn no_cuts_would_save_it(day: LateDay, step: Step, cuts: [Length], aft
   if shortest_lengths(day) returns shortest {
     longer_stays_impossible(day, shortest, after.minutes)
   }
+}
+
+// If some cuts would make the day possible and keep the given lengths, the advice keeps them too.
+pub proof fn given_lengths_are_cut_last(day: LateDay, step: Step, cuts: [Length], after: LateDay) {
+  require after.adds_lengths(day, cuts) and after.quote.outcome is :possible(_)
+  require every cut in cuts { may_cut(day, cut.event, cut.minutes) }
+  require keeps_given_lengths(day, cuts)
+
+  claim if advise_cuts(day, step) returns :cuts(listed, _) { keeps_given_lengths(day, listed) }
 }
 
 fn shortest_lengths(day: LateDay) -> List<Size> {
