@@ -22,6 +22,8 @@
 13. A step never makes a cut smaller, or a time to spare larger.
 14. A step changes only the advice. The timeline, the bill and the exit code stay as they are.
 15. With no step, or a step of 1, the advice is to the minute.
+16. `No cuts can make the day possible` appears only if the day is impossible with every event as short as its `shortest_minutes` and `--now` allow, whether or not it was given a length.
+17. A given length is never cut if the day can be possible with all of the given lengths kept.
 
 Rules 1, 5 and 8 are about the total that `bill` gives, where a vendor's arrival moves with the delay.
 
@@ -45,7 +47,7 @@ Rules 1, 5 and 8 are about the total that `bill` gives, where a vendor's arrival
 - Time to spare is for one event at a time, and ends at the first minute that costs more, even if a later one doesn't. The limit of a week doesn't end it.
 - Each cut is rounded by itself. The minutes that rounding gains aren't given back to another event.
 - Whether an event is over goes by the day with its delays and lengths, before any cuts. A cut may end an event exactly at `--now`.
-- A `--length` may be below the event's `shortest_minutes`. One that equals the planned length still keeps the event from being cut.
+- A `--length` may be below the event's `shortest_minutes`, and is then never cut. One that equals the planned length still counts as given.
 - `late` refuses bad input, including a day that ends beyond the week, before it looks at any hard curfew.
 - A plan that's impossible as written gets the answer of `slack` from `late`, even if a `--length` would make the day possible.
 - If `--event`, `--up-to`, `--now` or `--step` is given twice, the last one counts.

@@ -53,6 +53,8 @@ pub spec fn goal_of(day: LateDay) -> Money? {
   max(day.planned_total, try day.total_with(shortest_lengths(day)))
 }
 
+// An event that was given a length is cut only if no cuts to the others make the day possible.
+//
 // Each cut is rounded up to a multiple of `step`, or as near to that as its event may be cut.
 // If the rounded cuts would cost more than making none, they're all left unrounded.
 //
@@ -244,7 +246,7 @@ pub proof fn no_cuts_would_save_it(day: LateDay, step: Step, cuts: [Length], aft
 
   prove every id, length in after.minutes { length == day.minutes[id] or may_cut(day, id, length) }
 
-  if shortest_lengths(day) returns shortest {
+  if fully_cut(day, keeps_given: false) returns shortest {
     longer_stays_impossible(day, shortest, after.minutes)
   }
 }
@@ -256,23 +258,51 @@ pub proof fn given_lengths_are_cut_last(day: LateDay, step: Step, cuts: [Length]
   require keeps_given_lengths(day, cuts)
 
   claim if advise_cuts(day, step) returns :cuts(listed, _) { keeps_given_lengths(day, listed) }
-}
 
-fn shortest_lengths(day: LateDay) -> List<Size> {
-  claim result.size == day.minutes.size and every id, length in result {
-    (length == day.minutes[id] or may_cut(day, id, length))
-      and every shorter in 0..length { not may_cut(day, id, shorter) }
+  prove every id, length in after.minutes { length == day.minutes[id] or may_cut(day, id, length) }
+
+  prove every given in day.progress.lengths {
+    given.event >= day.minutes.size or after.minutes[given.event] == day.minutes[given.event]
   }
 
-  List.filled_by(day.minutes.size, event => shortest_length(day, event))
+  if fully_cut(day, keeps_given: true) returns shortest {
+    prove every id, length in shortest { length <= after.minutes[id] }
+    longer_stays_impossible(day, shortest, after.minutes)
+    prove day.total_with(after.minutes) returns _
+    prove if shortest_lengths(day) returns chosen { chosen == shortest }
+  }
+}
+
+// The day at its shortest. A given length is kept, unless the day would then be impossible.
+fn shortest_lengths(day: LateDay) -> List<Size> {
+  with_given = fully_cut(day, keeps_given: true)
+  if day.total_with(with_given) is none { fully_cut(day, keeps_given: false) } else { with_given }
+}
+
+fn fully_cut(day: LateDay, keeps_given: Bool) -> List<Size> {
+  claim result.size == day.minutes.size and every id, length in result {
+    if keeps_given and any given in day.progress.lengths { given.event == id } {
+      length == day.minutes[id]
+    } else {
+      (length == day.minutes[id] or may_cut(day, id, length))
+        and every shorter in 0..length { not may_cut(day, id, shorter) }
+    }
+  }
+
+  List.filled_by(day.minutes.size, event => {
+    is_kept = keeps_given and day.progress.lengths.any(given => given.event == event)
+    if is_kept { day.minutes[event] } else { shortest_length(day, event) }
+  })
 }
 
 // Other cuts don't change this. They only move an event whose start is still to come, and never to
 // before now.
 fn shortest_length(day: LateDay, event: EventId) -> Size {
-  was_given = day.progress.lengths.any(length => length.event == event)
-  if was_given or day.is_over(event) { return day.minutes[event] }
-  shortest = day.plan.events[event].shortest_minutes else return day.minutes[event]
+  uncut = day.minutes[event]
+  shortest = day.plan.events[event].shortest_minutes else return uncut
+
+  // A given length may already be below the shortest.
+  if uncut < shortest or day.is_over(event) { return uncut }
   start = day.quote.times[event].start
   if day.progress.now is some(now) and now.minute > start + shortest {
     now.minute - start

@@ -60,6 +60,15 @@ test "an impossible day is saved if its shortest is possible" {
   expect advised(with_shortest(120, 179), late_dinner(62)) == "can't be saved"
 }
 
+test "a given length that's below the shortest stays as it is, while another is cut" {
+  lengths: List<Length> = [
+    Length { event: dinner, minutes: 90 },
+    Length { event: dance, minutes: 241 },
+  ]
+  expect advised(with_shortest(100, 0), Progress { ..late_dinner(30), lengths })
+    == "dance 180, 10000.00"
+}
+
 // One vendor's spans join if the first ride ends after 15:10, which saves a block of 150. The other
 // has a fee of 200 after 15:12.
 fn two_rides() -> Draft {

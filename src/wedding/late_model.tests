@@ -72,18 +72,20 @@ pub fn Story.time_to_spare(self, up_to: Int, step: Int) -> List<(Text, Int, Bool
   })
 }
 
-// Cuts every event that may be, as far as it may be. A cut moves other events, so this repeats
-// until their ends have settled.
-fn Story.at_shortest(self, left: [Text]) -> Story {
+// Cuts each named event as far as it may be. A cut moves other events, so this repeats until their
+// ends have settled.
+fn Story.at_shortest(self, names: [Text]) -> Story {
+  uncut = @times()
   var cut = copy self
   for _ in @draft.events {
     times = cut.times()
     cut.lengths = @lengths
     for event in @draft.events {
       var minutes: Int = event.shortest_minutes else continue
-      if not left.has(event.name) or @lengths.any(given => given.0 == event.name) { continue }
+      if not names.has(event.name) { continue }
       while @now is some(now) and times[event.name].0 + minutes < now { minutes += 1 }
-      cut.lengths.push((event.name, minutes))
+      (start, end) = uncut[event.name]
+      if minutes < end - start { cut.lengths.push((event.name, minutes)) }
     }
   }
 
@@ -92,9 +94,15 @@ fn Story.at_shortest(self, left: [Text]) -> Story {
 
 // The lengths to cut events to, and the total with them. It's none if no cuts can save the day.
 pub fn Story.cuts(self, step: Int) -> (List<(Text, Int)>, Money)? {
-  exact = try @exact_cuts()
+  left = @events_left()
+  not_given = left.filter(name => not @lengths.any(given => given.0 == name))
+  @cuts_among(not_given, step) else @cuts_among(left, step)
+}
+
+fn Story.cuts_among(self, names: [Text], step: Int) -> (List<(Text, Int)>, Money)? {
+  exact = try @exact_cuts(names)
   uncut = @times()
-  shortest = @at_shortest(@events_left()).times()
+  shortest = @at_shortest(names).times()
   var rounded = copy exact.0
   for edit cut in rounded {
     (full, least) = (uncut[cut.0].1 - uncut[cut.0].0, shortest[cut.0].1 - shortest[cut.0].0)
@@ -106,17 +114,16 @@ pub fn Story.cuts(self, step: Int) -> (List<(Text, Int)>, Money)? {
   if @day().total() is some(before) and total > before { exact } else { (rounded, total) }
 }
 
-fn Story.exact_cuts(self) -> (List<(Text, Int)>, Money)? {
-  left = @events_left()
+fn Story.exact_cuts(self, names: [Text]) -> (List<(Text, Int)>, Money)? {
   planned = model_day(@draft, []).total() else panic("the plan is possible")
-  goal = max(planned, try @at_shortest(left).day().total())
+  goal = max(planned, try @at_shortest(names).day().total())
   var decided = copy self, cuts = List<(Text, Int)>()
   if not @costs_at_most(goal) {
     uncut = @times()
-    for name in reverse left {
+    for at, name in reverse names {
       full = uncut[name].1 - uncut[name].0
       var minutes = full
-      while not decided.with_length(name, minutes).at_shortest(left).costs_at_most(goal) {
+      while not decided.with_length(name, minutes).at_shortest(names[..at]).costs_at_most(goal) {
         minutes -= 1
       }
 
