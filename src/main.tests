@@ -533,6 +533,17 @@ test "late lists no time to spare for an event that's over" with scenarios {
   })
 }
 
+const spare_heading = "With no cuts, and one event at a time:"
+
+test "late warns that time to spare may not be free once the cuts are made" with scenarios {
+  late = "--delay ceremony=45 --now 16:45"
+  with_evening(() => {
+    expect late_garden("{late} --length cocktails=40 --length dinner=85 --length party=165").stdout
+      .contains("\nTotal: 21,805.00,")
+    expect late_garden(late).stdout.contains("\n\n{spare_heading}\nceremony: 5 min to spare\n")
+  })
+}
+
 test "late refuses bad input" with scenarios {
   with_evening(() => {
     for options in ["--now 6:00", "--now 01:00", "--now 24:00", "--now 18:00+7", "--up-to -1"] {
