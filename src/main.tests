@@ -846,6 +846,28 @@ test "late prints the model's total, time to spare and cuts" (seed: u64, drawn: 
   })
 }
 
+test "any times to spare have one heading, and are free if they're used as it says" (seed: u64)
+    with scenarios {
+  set_time_limit(120s)
+  story = random_story(seed)
+  (command, input) = (late_command(story), json.encode(story.draft))
+  with_evening(() => {
+    answer = run_command(command, input: input)
+    spare = rows(answer).filter(row => row.ends_with(" to spare"))
+    expect answer.stdout.count(spare_heading) == if spare.is_empty() { 0 } else { 1 }
+    if spare.is_empty() { return }
+    expect answer.stdout.contains("\n\n{spare_heading}\n{spare.join("\n")}\n\n")
+
+    day = story.day()
+    for row in spare {
+      (name, _) = row.cut(':')
+      (start, end) = day.times[name]
+      expect day.total() is some(total)
+        and story.with_length(name, end - start + figure(row)).costs_at_most(total)
+    }
+  })
+}
+
 test "a step changes only the figures in the advice, and only to the safe side" (
   seed: u64,
   step: Step,

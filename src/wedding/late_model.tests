@@ -41,13 +41,13 @@ pub fn Story.day(self) -> Day {
 
 pub fn Story.is_too_late(self) -> Bool { @times().any((_, time) => time.1 > 7 * 24 * 60) }
 
-fn Story.with_length(self, name: Str, minutes: Int) -> Story {
+pub fn Story.with_length(self, name: Str, minutes: Int) -> Story {
   var changed = copy self
   changed.lengths.push((name, minutes))
   changed
 }
 
-fn Story.costs_at_most(self, limit: Money) -> Bool {
+pub fn Story.costs_at_most(self, limit: Money) -> Bool {
   @day().total() is some(total) and total <= limit
 }
 
