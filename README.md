@@ -46,6 +46,7 @@ $ tmp/wedding late plan.json --delay ceremony=45 --now 16:45
 Total: 23,720.00, which is 720.00 over the budget of 23,000.00
 As planned: 21,745.00
 
+With no cuts, and one event at a time:
 ceremony: 5 min to spare
 cocktails: 5 min to spare
 dinner: 5 min to spare
@@ -68,7 +69,7 @@ With these cuts: 21,745.00
 
 **Call times** are the starts of a vendor's continuous spans in the plan as written. Each span keeps its start, and ends when they've packed up after all of its events. Spans that then overlap, or are less than a release gap apart, become one. None is split.
 
-**Time to spare** is how much longer one event can run, with all that it pushes, before the total rises or a hard curfew is passed. It's listed for each event that isn't over, by planned start and then by name, unless the day is impossible.
+**Time to spare** is how much longer one event can run, with all that it pushes, before the total rises or a hard curfew is passed. It's listed for each event that isn't over, by planned start and then by name, unless the day is impossible. It's for the day with no cuts, so it may not be free once they're made.
 
 **Cuts** go no lower than an event's `shortest_minutes`, and never end it before `--now`. An event that has none, or is over, isn't cut. Events that were given a `--length` may be cut only if no cuts to the others could make the day possible, and such a cut is counted from the given length. The goal is a possible day that costs no more than the plan, or than the day with every event that may be cut at its shortest, if that's higher. A day that meets it needs no cuts. Otherwise, working back from the last event, each is kept as long as it can be with the goal still met and the earlier ones at their shortest. So cocktails are cut before dancing. **This advice may not be the cheapest, or the fewest minutes.**
 

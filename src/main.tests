@@ -432,6 +432,7 @@ test "late has bill's timeline, with each vendor on the clock from their call ti
     Total: 23,720.00, which is 720.00 over the budget of 23,000.00
     As planned: 21,745.00
 
+    With no cuts, and one event at a time:
     ceremony: 5 min to spare
     cocktails: 5 min to spare
     dinner: 5 min to spare
@@ -505,6 +506,7 @@ test "late lists the time to spare of a day that's on time" with scenarios {
     Total: 21,745.00, which is within the budget of 23,000.00
     As planned: 21,745.00
 
+    With no cuts, and one event at a time:
     portraits: 35 min to spare
     ride in: 0 min to spare
     ceremony: 10 min to spare
@@ -523,17 +525,18 @@ test "late lists the time to spare of a day that's on time" with scenarios {
   })
 }
 
+const spare_heading = "With no cuts, and one event at a time:"
+
 test "late lists no time to spare for an event that's over" with scenarios {
   with_evening(() => {
     expect late_garden("--delay ceremony=45 --now 18:34").stdout
-      .contains("21,745.00\n\ncocktails: 5")
-    expect late_garden("--delay ceremony=45 --now 18:35").stdout.contains("21,745.00\n\ndinner: 5")
+      .contains("21,745.00\n\n{spare_heading}\ncocktails: 5")
+    expect late_garden("--delay ceremony=45 --now 18:35").stdout
+      .contains("21,745.00\n\n{spare_heading}\ndinner: 5")
     expect late_garden("--now 00:30+1").stdout
       .ends_with("\nAs planned: 21,745.00\n\nNo cuts are advised\n")
   })
 }
-
-const spare_heading = "With no cuts, and one event at a time:"
 
 test "late warns that time to spare may not be free once the cuts are made" with scenarios {
   late = "--delay ceremony=45 --now 16:45"
@@ -541,6 +544,16 @@ test "late warns that time to spare may not be free once the cuts are made" with
     expect late_garden("{late} --length cocktails=40 --length dinner=85 --length party=165").stdout
       .contains("\nTotal: 21,805.00,")
     expect late_garden(late).stdout.contains("\n\n{spare_heading}\nceremony: 5 min to spare\n")
+  })
+}
+
+test "the warning is printed just when there's a time to spare, even with no cuts" with scenarios {
+  with_evening(() => {
+    expect late_garden("--now 23:00").stdout
+      .ends_with("\n\n{spare_heading}\nride home: 0 min to spare\n\nNo cuts are advised\n")
+    for options in ["--now 23:15", "--delay ceremony=90"] {
+      expect not late_garden(options).stdout.contains(spare_heading)
+    }
   })
 }
 
@@ -678,6 +691,7 @@ test "a step rounds each time to spare down, even one that's a lower bound" with
   expected = """
     As planned: 21,745.00
 
+    With no cuts, and one event at a time:
     portraits: 30 min to spare
     ride in: 0 min to spare
     ceremony: 0 min to spare
@@ -702,6 +716,7 @@ test "a step rounds the cuts up, and the last step counts" with scenarios {
     Total: 23,480.00, which is 480.00 over the budget of 23,000.00
     As planned: 21,745.00
 
+    With no cuts, and one event at a time:
     ceremony: 0 min to spare
     cocktails: 0 min to spare
     dinner: 0 min to spare
@@ -734,6 +749,7 @@ test "a step doesn't round a length that was given" with scenarios {
     Total: 23,480.00, which is 480.00 over the budget of 23,000.00
     As planned: 21,745.00
 
+    With no cuts, and one event at a time:
     dinner: 0 min to spare
     first dance: 0 min to spare
     party: 0 min to spare

@@ -160,7 +160,10 @@ fn advice(vendor: Str, window: Window) -> Text {
 
 pub fn late_day(late: LateDay, spare: [Spare]) -> Text {
   var text = day(late.plan, late.quote) + line("As planned: {money(late.planned_total)}")
-  if not spare.is_empty() { text += "\n" }
+  if not spare.is_empty() {
+    text += "\n" + line("With no cuts, and one event at a time:")
+  }
+
   for free in spare {
     text += line(
       "{late.plan.events[free.event].name}: {free_minutes(free.minutes, free.is_at_least)} to spare"
