@@ -355,6 +355,36 @@ test "a time that may mean the evening is refused, and its field is named" with 
   })
 }
 
+test "a time zone isn't taken for a day, and the refusal says so" with scenarios {
+  (command, plan) = each(
+    ("bill - --delay dinner=30", garden.replace("00:15+1", "23:30+01")),
+    ("bill -", garden.replace("16:00", "16:00+00")),
+    ("bill -", garden.replace(`"after": "23:30"`, `"after": "23:30+02"`)),
+    ("bill -", garden.replace(`"from": "23:30"`, `"from": "23:30+001"`)),
+    ("bill -", garden.replace("00:30+1", "00:30+01")),
+    ("late - --now 16:45+01", garden_with_cuts()),
+  )
+
+  with_evening(() => {
+    answer = run_command(command, input: plan)
+    expect answer.exit_code == 2 and answer.stdout == ""
+    expect answer.stderr.contains("+1 is a day, and not a time zone")
+  })
+}
+
+test "a hard curfew of +1 is on the next night, and one of +0 on the wedding's" with scenarios {
+  (curfew, exit_code, verdict) = each(
+    ("23:30+1", 0, "\nTotal: 23,600.00,"),
+    ("23:30+0", 1, "\nImpossible"),
+    ("23:30", 1, "\nImpossible"),
+  )
+
+  with_evening(() => {
+    answer = run_command("bill - --delay dinner=30", input: garden.replace("00:15+1", curfew))
+    expect answer.exit_code == exit_code and answer.stdout.contains(verdict)
+  })
+}
+
 test "a fee may be from the morning if it names its day, or from 13:00 on" with scenarios {
   plan = garden.replace(`"after": "23:30"`, "\"after\": \"{each("11:30+0", "13:00")}\"")
   with_evening(() => {
