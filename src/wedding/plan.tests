@@ -185,6 +185,25 @@ test "in every field, a time is read on the 24-hour clock, or refused if it has 
   }
 }
 
+// Every text of this size that's made of the characters in a day or a time zone.
+fn suffixes(size: Int) -> List<Text> {
+  if size == 0 { return [""] }
+  suffixes(size - 1).flat_map(start => "0123456789+-:Z".char_list().map(last => "{start}{last}"))
+}
+
+test "in every field, nothing may follow a time but one of the week's seven days" {
+  field = each(Field.all)
+  days: List<Text> = ["+0", "+1", "+2", "+3", "+4", "+5", "+6"]
+  var tried = suffixes(1) + suffixes(2) + suffixes(3)
+  for rest in suffixes(2) {
+    tried += ["+0{rest}", "+00{rest}", "+{rest}00", "+{rest}:00"]
+  }
+
+  for suffix in tried {
+    expect minute_read(field, "23:30{suffix}") == days.find(suffix).map(day => 1410 + day * 24 * 60)
+  }
+}
+
 test "a program may put any time of the week in any field, and its JSON reads back" {
   var draft = evening()
   draft.events.push(DraftEvent { name: "photo", minutes: 0 })
