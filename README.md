@@ -117,6 +117,8 @@ Times are on a 24-hour clock, as in `18:30`, and may name their day: `00:30+1` i
 - Any time with a one-digit hour. So `6:00` is refused, while `06:00` and `6:00+0` are the morning.
 - The time of a hard curfew, a curfew fee or a late-night rate, if it's before 13:00. That includes `12:00` and `12:30`.
 
+**`+1` is a day, and not a time zone.** Write every time as the wedding's own clocks show it. A day is a single digit, so `23:30+01` is refused. But a zone that's written as `+1` can't be caught: `23:30+1` is always the next night.
+
 That doesn't catch every slip. An event at `10:00` or `11:30` is still in the morning, with no warning, so write `22:00` or `23:30` for the evening. A `Time` that a program builds from a number isn't restricted.
 
 ### Nights

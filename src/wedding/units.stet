@@ -49,12 +49,15 @@ pub Time is Shown {
   }
 }
 
+const day_hint = "A day has a single digit: +1 is a day, and not a time zone"
+
 // A bare "01:00" could mean either end of the wedding day, and a wrong guess would move a curfew or
 // a late-night rate by 24 hours. So a time before dawn has to name its day. So does one with a
 // one-digit hour, since "6:00" often means the evening.
 pub Time is FromText {
   misfit = "must be a time on a 24-hour clock, such as 18:30 or 09:00. One with a one-digit hour, "
-    + "or before 06:00, has to name its day, as in 9:00+0 for that morning or 00:30+1 for that night"
+    + "or before 06:00, has to name its day, as in 9:00+0 for that morning or 00:30+1 for that night. "
+    + day_hint
 
   fn read(text: Str) -> Time? { read_time(text, first_bare_minute: dawn) }
 }
@@ -68,7 +71,8 @@ const afternoon = 13 * minutes_per_hour
 
 pub NightTime is StandIn {
   rejection = "must be a time on a 24-hour clock, such as 23:30. One before 13:00 has to name its "
-    + "day, as in 11:30+0 for that morning or 00:30+1 for that night"
+    + "day, as in 11:30+0 for that morning or 00:30+1 for that night. "
+    + day_hint
 
   fn stand_in(self) -> Text {
     if dawn <= @minute < afternoon { "{self}+0" } else { "{self}" }
@@ -82,6 +86,8 @@ fn read_time(text: Str, first_bare_minute: Int) -> Time? {
   (clock, suffix) = text.cut('+')
   minute = try read_clock(clock)
   if suffix is some(day_digits) {
+    // "+01" is how a time zone is written.
+    if day_digits.size != 1 { return none }
     day = try read_below(day_digits, 7)
     return Time { minute: day * minutes_per_day + minute }
   }
