@@ -823,6 +823,27 @@ test "the total with the cuts is for the rounded ones" with scenarios {
   })
 }
 
+// With the photos 15 minutes late, the car's spans join. A cut of 10 parts them again.
+const photos_and_send_off =
+  `{"events": [{"name": "photos", "at": "15:00", "minutes": 30, "shortest_minutes": 10},`
+    + `{"name": "send-off", "at": "15:45", "minutes": 5}],`
+    + `"contracts": [{"vendor": "car", "events": ["photos", "send-off"], "base_price": 500,`
+    + `"included_minutes": 30, "release_gap_minutes": 10,`
+    + `"overtime": {"block_minutes": 30, "block_price": 150}},`
+    + `{"vendor": "garden", "events": ["photos"], "base_price": 500, "included_minutes": 42,`
+    + `"overtime": {"block_minutes": 30, "block_price": 150}}]}`
+
+test "a cut isn't rounded if that would lose its saving" with scenarios {
+  (terms, exit_code) = each(("", 0), (`, "hard_curfew": "15:42"`, 1))
+  (step, cut) = each((10, "3 min, to 27"), (5, "5 min, to 25"))
+  plan = photos_and_send_off.replace(`"garden"`, `"garden"` + terms)
+  with_evening(() => {
+    answer = run_command("late - --delay photos=15 --step {step}", input: plan)
+    expect answer.exit_code == exit_code
+    expect answer.stdout.ends_with("\n\nCut photos by {cut}\nWith these cuts: 1,150.00\n")
+  })
+}
+
 test "a step is a whole number from 1 to 60, and only late takes one" with scenarios {
   with_evening(() => {
     for command in [
