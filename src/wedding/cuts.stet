@@ -79,8 +79,14 @@ pub fn advise_cuts(day: LateDay, step: Step = 1) -> Advice {
       }
   }
 
+  // At any step, the cuts meet the goal, save money, and cost no more than with no step.
+  claim if result is :cuts(_, advised) { goal_of(day) is some(most) and advised <= most }
   claim if result is :cuts(_, advised) and day.quote.outcome is :possible(uncut) {
-    advised <= uncut.total
+    advised < uncut.total
+  }
+
+  claim if result is :cuts(_, advised) {
+    exact_cuts(day) is :cuts(_, unrounded) and advised <= unrounded
   }
 
   claim if result is :cuts(listed, _) {

@@ -249,9 +249,7 @@ test "the advised lengths, given back, make the advised total and leave the past
     after =
       LateDay.of(day.plan, Progress { ..day.progress, lengths: day.progress.lengths + lengths })
     expect after.quote.outcome is :possible(bill) and bill.total == total
-    if day.quote.outcome is :possible(uncut) {
-      expect if step == 1 { total < uncut.total } else { total <= uncut.total }
-    }
+    if day.quote.outcome is :possible(uncut) { expect total < uncut.total }
 
     now = story.now else continue
     for id, was in day.quote.times {
