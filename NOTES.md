@@ -1,10 +1,7 @@
 # Notes
 
 ## Open questions
-`--step` is to round every cut up, which would sometimes break rule 9 or 10. Those rules are kept, so a cut isn't always a multiple of the step. Are these the answers that you want?
-- A cut that would be rounded below the event's shortest, or into the past, stops at that limit. With `--step 10`, a dinner that can lose only 15 minutes is cut by 15, and not by 20.
-- A shorter day can cost more, as when a cut parts two spans that the delay had joined. If the rounded cuts would cost more than a possible day does uncut, all the cuts are given to the minute, as with no step.
-- Rounded cuts that cost no more than the uncut day break neither rule, so they're advised even if they miss the goal, or save nothing. Should those be given to the minute too?
+There are none.
 
 ## Rules that must always hold
 1. A delay within an event's reported free slack never raises the bill, and never passes a hard curfew.
@@ -15,7 +12,7 @@
 6. `slack` advises prebooking another hour exactly when it would be cheaper. `late` never does.
 7. A vendor never pays a night's fee or late-night price unless they're on the clock during that night.
 8. Free slack, the jumps and the prebooking advice agree with the bill, also where a delay carries work past 06:00.
-9. Giving the advised lengths back as `--length` makes a possible day with exactly the advised total, which is never more than a possible day costs uncut.
+9. Giving the advised lengths back as `--length` makes a possible day with exactly the advised total. At any step, that total meets the goal, is less than a possible day costs uncut, and is no more than with no step.
 10. No cut goes below an event's shortest, or into the past.
 11. An event that runs longer, within its time to spare, never raises the bill or passes a hard curfew.
 12. With no delay or length given, `late` has the plan's own bill.

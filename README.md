@@ -73,10 +73,10 @@ With these cuts: 21,745.00
 
 **Cuts** go no lower than an event's `shortest_minutes`, and never end it before `--now`. An event that has none, or is over, isn't cut. Events that were given a `--length` may be cut only if no cuts to the others could make the day possible, and such a cut is counted from the given length. The goal is a possible day that costs no more than the plan, or than the day with every event that may be cut at its shortest, if that's higher. A day that meets it needs no cuts. Otherwise, working back from the last event, each is kept as long as it can be with the goal still met and the earlier ones at their shortest. So cocktails are cut before dancing. **This advice may not be the cheapest, or the fewest minutes.**
 
-**A step** changes only the advice. Each time to spare is rounded down to a multiple of it. The cuts are worked out as above, and then the minutes of each are rounded up, so `--step 5` turns a cut of 3 into one of 5. `With these cuts` is the total for the rounded cuts, which may be below the goal or, since a shorter day can cost more, above it. A cut isn't a multiple of the step in two cases:
+**A step** changes only the advice. Each time to spare is rounded down to a multiple of it. The cuts are worked out as above, and then the minutes of each are rounded up, so `--step 5` turns a cut of 3 into one of 5. `With these cuts` is the total for the rounded cuts, which is never more than with no step. A cut isn't a multiple of the step in two cases:
 
 - Rounding would take the event below its `shortest_minutes`, or end it before `--now`. It's then cut as far as it may be.
-- The rounded cuts would cost more than a possible day does uncut. They're then all given to the minute.
+- The rounded cuts would cost more than the unrounded ones, as when a deeper cut parts two spans that the delay had joined. They're then all given to the minute.
 
 The exit code is 1 if the day is impossible, even if cuts could save it. A day that would end more than a week after the wedding day begins is bad input. A plan that's impossible as written gets just the answer that `slack` gives it.
 
@@ -201,9 +201,9 @@ And these are proved of a late day:
 - **With no delay or length,** it has the plan's own times, invoices and total.
 - **Time to spare** is listed for just the events that aren't over, if the day is possible. Any one event can run that much longer without raising the total or passing a hard curfew, if nothing else changes. It counts up to the first minute that isn't free, or the most that was tried, and is then rounded down to a multiple of the step. It says "at least" exactly when every minute tried is free.
 - **Cuts** are advised exactly when the day misses the goal and is possible at its shortest. If it's said that no cuts can make the day possible, then none that the shortest lengths and the time now allow would, even to events that were given a length.
-- **The advised total** is exactly what the day costs with the cuts given back as lengths, and that day is possible. If the uncut day is possible too, the cuts never cost more.
-- **With a step of 1,** the cuts meet the goal, and cost less than a possible day does uncut. With a larger step, they may miss the goal or save nothing.
-- **A step** cuts the same events, and none by less. Each cut is rounded up to a multiple of the step, or else as far as is allowed. But if that would cost more than a possible day does uncut, none is rounded.
+- **The advised total** is exactly what the day costs with the cuts given back as lengths, and that day is possible.
+- **At any step,** the cuts meet the goal, cost less than a possible day does uncut, and cost no more than with no step.
+- **A step** cuts the same events, and none by less. Each cut is rounded up to a multiple of the step, or else as far as is allowed. But if that would cost more than the unrounded cuts, none is rounded.
 - **No cut** takes an event below its shortest, or changes any part of the timeline before now. None shortens an event that was given a length, if the day is possible as it is or with cuts to the others.
 
 The claims would still hold if the advice cut more than it had to. That each event is kept as long as it can be, the later ones first, is only tested. So is the order in which cuts and times to spare are listed.

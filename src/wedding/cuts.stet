@@ -56,7 +56,7 @@ pub spec fn goal_of(day: LateDay) -> Money? {
 // An event that was given a length is cut only if no cuts to the others make the day possible.
 //
 // Each cut is rounded up to a multiple of `step`, or as near to that as its event may be cut.
-// If the rounded cuts would cost more than making none, they're all left unrounded.
+// If rounding would raise the total, the cuts are all left unrounded.
 //
 // The cuts may not be the cheapest, or the fewest minutes.
 pub fn advise_cuts(day: LateDay, step: Step = 1) -> Advice {
@@ -68,11 +68,11 @@ pub fn advise_cuts(day: LateDay, step: Step = 1) -> Advice {
 
   claim if step == 1 { result == exact_cuts(day) }
 
-  // The cuts are all rounded, unless that would cost more than making none.
-  claim if exact_cuts(day) is :cuts(needed, _) {
+  // The cuts are all rounded, unless that would raise the total.
+  claim if exact_cuts(day) is :cuts(needed, unrounded) {
     rounded = round_cuts(day, needed, step)
     day.total_with(minutes_after(day, rounded)) is some(with_rounded)
-      and if day.quote.outcome is :possible(uncut) and with_rounded > uncut.total {
+      and if with_rounded > unrounded {
         result == exact_cuts(day)
       } else {
         result == :cuts(rounded, with_rounded)
@@ -103,7 +103,7 @@ pub fn advise_cuts(day: LateDay, step: Step = 1) -> Advice {
   }
 
   exact = exact_cuts(day)
-  :cuts(lengths, _) = exact else return exact
+  :cuts(lengths, exact_total) = exact else return exact
   rounded = round_cuts(day, lengths, step)
   prove if step == 1 { rounded == lengths }
   proof given_back(day, rounded)
@@ -116,8 +116,7 @@ pub fn advise_cuts(day: LateDay, step: Step = 1) -> Advice {
 
   total =
     day.total_with(minutes_after(day, rounded)) else panic("deeper cuts pass no more hard curfews")
-  if day.quote.outcome is :possible(uncut) and total > uncut.total { return exact }
-  :cuts(rounded, total)
+  if total > exact_total { exact } else { :cuts(rounded, total) }
 }
 
 fn round_cuts(day: LateDay, cuts: [Length], step: Step) -> List<Length> {

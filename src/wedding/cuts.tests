@@ -130,18 +130,17 @@ fn rides_that_part(fee: Money) -> Draft {
   draft
 }
 
-test "cuts are left unrounded just if rounding them would cost more than making none" {
+test "cuts are left unrounded just if rounding them would cost more, whatever the uncut day costs" {
+  draft = rides_that_part(fee: each(149, 150, 151))
   late = Progress { delays: [Delay { event: 0, minutes: 15 }] }
-  expect advised(rides_that_part(fee: 149), late, step: 5) == "in 25, 5150.00"
-  expect advised(rides_that_part(fee: 149), late, step: 10) == "in 27, 5150.00"
-  expect advised(rides_that_part(fee: 150), late, step: 10) == "in 20, 5300.00"
-  expect advised(rides_that_part(fee: 151), late, step: 10) == "in 20, 5300.00"
+  expect advised(draft, late, step: 5) == "in 25, 5150.00"
+  expect advised(draft, late, step: 10) == "in 27, 5150.00"
 }
 
-test "the rounded cuts that save an impossible day are advised, whatever they cost" {
+test "the cuts that save an impossible day aren't rounded at a cost either" {
   var draft = rides_that_part(fee: 1)
   draft.contracts[1].hard_curfew = Time { minute: 944 }
   late = Progress { delays: [Delay { event: 0, minutes: 15 }] }
   expect advised(draft, late) == "in 27, 5150.00"
-  expect advised(draft, late, step: 10) == "in 20, 5300.00"
+  expect advised(draft, late, step: 10) == "in 27, 5150.00"
 }

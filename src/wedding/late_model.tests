@@ -111,7 +111,7 @@ fn Story.cuts_among(self, names: [Text], step: Int) -> (List<(Text, Int)>, Money
 
   after = Story { ..self, lengths: @lengths + rounded }
   total = after.day().total() else panic("a shorter day is possible too")
-  if @day().total() is some(before) and total > before { exact } else { (rounded, total) }
+  if total > exact.1 { exact } else { (rounded, total) }
 }
 
 fn Story.exact_cuts(self, names: [Text]) -> (List<(Text, Int)>, Money)? {
