@@ -844,6 +844,27 @@ test "a cut isn't rounded if that would lose its saving" with scenarios {
   })
 }
 
+// With the ride in at its shortest, the shuttle's overtime begins at the late-night rate.
+const rides_and_party =
+  `{"events": [{"name": "ride in", "at": "15:00", "minutes": 60, "shortest_minutes": 45},`
+    + `{"name": "ride home", "at": "22:30", "minutes": 45, "shortest_minutes": 30},`
+    + `{"name": "party", "at": "23:00", "minutes": 60, "shortest_minutes": 50}],`
+    + `"contracts": [{"vendor": "shuttle", "events": ["ride in", "ride home"], "base_price": 500,`
+    + `"included_minutes": 75, "release_gap_minutes": 60,`
+    + `"overtime": {"block_minutes": 30, "block_price": 100,`
+    + `"late_night": [{"from": "23:00", "block_price": 150}]}},`
+    + `{"vendor": "band", "events": ["party"], "base_price": 500, "included_minutes": 60,`
+    + `"overtime": {"block_minutes": 30, "block_price": 150}}]}`
+
+test "a cut isn't advised if the others meet the goal without it" with scenarios {
+  step = each("", " --step 5")
+  with_evening(() => {
+    printed = run_command("late - --delay party=10{step}", input: rides_and_party).stdout
+    expect printed.contains("\nTotal: 1,250.00\nAs planned: 1,100.00\n")
+    expect printed.ends_with("\n\nCut party by 10 min, to 50\nWith these cuts: 1,100.00\n")
+  })
+}
+
 test "a step is a whole number from 1 to 60, and only late takes one" with scenarios {
   with_evening(() => {
     for command in [
