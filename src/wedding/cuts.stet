@@ -53,6 +53,15 @@ pub spec fn goal_of(day: LateDay) -> Money? {
   max(day.planned_total, try day.total_with(shortest_lengths(day)))
 }
 
+// Whether an event could be longer with the goal still met, if the others keep their `minutes`.
+spec fn could_be_longer(day: LateDay, goal: Money, event: EventId, minutes: [Size]) -> Bool {
+  event < minutes.size
+    and event < day.minutes.size
+    and any length in minutes[event] + 1..=day.minutes[event] {
+      day.costs_at_most(goal, with_length(minutes, event, length))
+    }
+}
+
 // An event that was given a length is cut only if no cuts to the others make the day possible.
 //
 // Each cut is rounded up to a multiple of `step`, or as near to that as its event may be cut.
@@ -185,6 +194,13 @@ fn exact_cuts(day: LateDay) -> Advice {
 
   claim if result is :cuts(listed, advised) {
     day.total_with(minutes_after(day, listed)) == advised
+  }
+
+  // No one cut could be dropped or made smaller.
+  claim if result is :cuts(listed, _) and goal_of(day) is some(most) {
+    every cut in listed {
+      not could_be_longer(day, most, cut.event, minutes_after(day, listed))
+    }
   }
 
   shortest = shortest_lengths(day)
