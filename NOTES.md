@@ -21,6 +21,7 @@ There are none.
 15. With no step, or a step of 1, the advice is to the minute.
 16. `No cuts can make the day possible` appears only if the day is impossible with every event as short as its `shortest_minutes` and `--now` allow, whether or not it was given a length.
 17. A given length is never cut if the day can be possible with all of the given lengths kept.
+18. With no step, no one cut could be dropped or made smaller with the goal still met.
 
 Rules 1, 5 and 8 are about the total that `bill` gives, where a vendor's arrival moves with the delay.
 

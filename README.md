@@ -71,7 +71,7 @@ With these cuts: 21,745.00
 
 **Time to spare** is how much longer one event can run, with all that it pushes, before the total rises or a hard curfew is passed. It's listed for each event that isn't over, by planned start and then by name, unless the day is impossible. It's for the day with no cuts, so it may not be free once they're made.
 
-**Cuts** go no lower than an event's `shortest_minutes`, and never end it before `--now`. An event that has none, or is over, isn't cut. Events that were given a `--length` may be cut only if no cuts to the others could make the day possible, and such a cut is counted from the given length. The goal is a possible day that costs no more than the plan, or than the day with every event that may be cut at its shortest, if that's higher. A day that meets it needs no cuts. Otherwise, working back from the last event, each is kept as long as it can be with the goal still met and the earlier ones at their shortest. So cocktails are cut before dancing. **This advice may not be the cheapest, or the fewest minutes.**
+**Cuts** go no lower than an event's `shortest_minutes`, and never end it before `--now`. An event that has none, or is over, isn't cut. Events that were given a `--length` may be cut only if no cuts to the others could make the day possible, and such a cut is counted from the given length. The goal is a possible day that costs no more than the plan, or than the day with every event that may be cut at its shortest, if that's higher. A day that meets it needs no cuts. Otherwise, working back from the last event, each is kept as long as it can be with the goal still met and the earlier ones at their shortest. So cocktails are cut before dancing. That's then repeated, with the other events as they stand, until nothing changes. **This advice may not be the cheapest, or the fewest minutes.**
 
 **A step** changes only the advice. Each time to spare is rounded down to a multiple of it. The cuts are worked out as above, and then the minutes of each are rounded up, so `--step 5` turns a cut of 3 into one of 5. `With these cuts` is the total for the rounded cuts, which is never more than with no step. A cut isn't a multiple of the step in two cases:
 
@@ -203,10 +203,11 @@ And these are proved of a late day:
 - **Cuts** are advised exactly when the day misses the goal and is possible at its shortest. If it's said that no cuts can make the day possible, then none that the shortest lengths and the time now allow would, even to events that were given a length.
 - **The advised total** is exactly what the day costs with the cuts given back as lengths, and that day is possible.
 - **At any step,** the cuts meet the goal, cost less than a possible day does uncut, and cost no more than with no step.
+- **With no step,** no one cut could be dropped or made smaller with the goal still met.
 - **A step** cuts the same events, and none by less. Each cut is rounded up to a multiple of the step, or else as far as is allowed. But if that would cost more than the unrounded cuts, none is rounded.
 - **No cut** takes an event below its shortest, or changes any part of the timeline before now. None shortens an event that was given a length, if the day is possible as it is or with cuts to the others.
 
-The claims would still hold if the advice cut more than it had to. That each event is kept as long as it can be, the later ones first, is only tested. So is the order in which cuts and times to spare are listed.
+That the later events are the first to be kept long is only tested. So is the order in which cuts and times to spare are listed.
 
 The proofs cover calls that return, so they don't rule out a panic. They take the claims of Stet's own libraries as given, such as those of sorting a list or a graph.
 

@@ -946,12 +946,10 @@ test "any times to spare have one heading, and are free if they're used as it sa
     if spare.is_empty() { return }
     expect answer.stdout.contains("\n\n{spare_heading}\n{spare.join("\n")}\n\n")
 
-    day = story.day()
     for row in spare {
       (name, _) = row.cut(':')
-      (start, end) = day.times[name]
-      expect day.total() is some(total)
-        and story.with_length(name, end - start + figure(row)).costs_at_most(total)
+      expect story.day().total() is some(total)
+        and story.with_length(name, story.length_of(name) + figure(row)).costs_at_most(total)
     }
   })
 }

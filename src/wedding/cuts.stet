@@ -333,6 +333,7 @@ fn shortest_length(day: LateDay, event: EventId) -> Size {
 }
 
 // Starts from the shortest `minutes`, and gives back what it can to each event, from the last.
+// Lengthening one can make room for another, so this repeats until nothing changes.
 fn keep_later_events_long(
   day: LateDay,
   goal: Money,
@@ -345,14 +346,26 @@ fn keep_later_events_long(
   claim result.size == day.minutes.size
   claim every id, length in result { (old minutes)[id] <= length <= day.minutes[id] }
   claim if day.costs_at_most(goal, old minutes) { day.costs_at_most(goal, result) }
+  claim every event in events { not could_be_longer(day, goal, event, result) }
 
-  for event in reverse events {
+  loop {
     invariant if day.costs_at_most(goal, old minutes) { day.costs_at_most(goal, minutes) }
 
-    minutes[event] = longest_within(day, goal, event, minutes)
-  }
+    var has_changed = false
+    for at, event in reverse events {
+      invariant if day.costs_at_most(goal, old minutes) { day.costs_at_most(goal, minutes) }
+      invariant has_changed
+        or every later in events[at..] { not could_be_longer(day, goal, later, minutes) }
 
-  minutes
+      longest = longest_within(day, goal, event, minutes)
+      if longest > minutes[event] {
+        minutes[event] = longest
+        has_changed = true
+      }
+    }
+
+    if not has_changed { return minutes }
+  }
 }
 
 // The longest that one event can be with the goal still met, if the others keep their `minutes`.

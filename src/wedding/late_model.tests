@@ -41,6 +41,11 @@ pub fn Story.day(self) -> Day {
 
 pub fn Story.is_too_late(self) -> Bool { @times().any((_, time) => time.1 > 7 * 24 * 60) }
 
+pub fn Story.length_of(self, name: Str) -> Int {
+  (start, end) = @times()[name]
+  end - start
+}
+
 pub fn Story.with_length(self, name: Str, minutes: Int) -> Story {
   var changed = copy self
   changed.lengths.push((name, minutes))
@@ -75,7 +80,6 @@ pub fn Story.time_to_spare(self, up_to: Int, step: Int) -> List<(Text, Int, Bool
 // Cuts each named event as far as it may be. A cut moves other events, so this repeats until their
 // ends have settled.
 fn Story.at_shortest(self, names: [Text]) -> Story {
-  uncut = @times()
   var cut = copy self
   for _ in @draft.events {
     times = cut.times()
@@ -84,8 +88,7 @@ fn Story.at_shortest(self, names: [Text]) -> Story {
       var minutes: Int = event.shortest_minutes else continue
       if not names.has(event.name) { continue }
       while @now is some(now) and times[event.name].0 + minutes < now { minutes += 1 }
-      (start, end) = uncut[event.name]
-      if minutes < end - start { cut.lengths.push((event.name, minutes)) }
+      if minutes < @length_of(event.name) { cut.lengths.push((event.name, minutes)) }
     }
   }
 
@@ -117,22 +120,26 @@ fn Story.cuts_among(self, names: [Text], step: Int) -> (List<(Text, Int)>, Money
 fn Story.exact_cuts(self, names: [Text]) -> (List<(Text, Int)>, Money)? {
   planned = model_day(@draft, []).total() else panic("the plan is possible")
   goal = max(planned, try @at_shortest(names).day().total())
-  var decided = copy self, cuts = List<(Text, Int)>()
-  if not @costs_at_most(goal) {
-    uncut = @times()
-    for at, name in reverse names {
-      full = uncut[name].1 - uncut[name].0
-      var minutes = full
-      while not decided.with_length(name, minutes).at_shortest(names[..at]).costs_at_most(goal) {
-        minutes -= 1
-      }
-
-      decided.lengths.push((name, minutes))
-      if minutes < full { cuts.insert(0, (name, minutes)) }
-    }
-  }
-
+  decided = if @costs_at_most(goal) { copy self } else { @kept_long(names, goal) }
+  cuts = names
+    .map(name => (name, decided.length_of(name)))
+    .filter(((name, minutes)) => minutes < @length_of(name))
   (cuts, decided.day().total() else panic("the goal is a possible day"))
+}
+
+// Goes back from the last named event, keeping each as long as it can be, until nothing changes.
+fn Story.kept_long(self, names: [Text], goal: Money) -> Story {
+  var decided = @at_shortest(names)
+  loop {
+    before = decided.times()
+    for name in reverse names {
+      var minutes = @length_of(name)
+      while not decided.with_length(name, minutes).costs_at_most(goal) { minutes -= 1 }
+      decided.lengths.push((name, minutes))
+    }
+
+    if decided.times() == before { return decided }
+  }
 }
 
 // Whether `late` gives more than a refusal, or the answer of `slack`.
