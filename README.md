@@ -214,7 +214,7 @@ The proofs cover calls that return, so they don't rule out a panic. They take th
 These are only tested:
 
 - A separate minute-by-minute model checks each cause of a jump, that no breach is listed twice, and the breaches with which `outlook` refuses an impossible day. It also checks the proved answers, in case a claim misstates a rule. It uses random weddings, some of which run past 06:00 or into a second night, with up to four delays at once of up to a week each, and outlooks of up to four hours. Quotes are also tried with any terms, lengths, starts and gaps that a draft can hold.
-- The model checks late days too, with random delays, lengths, shortest lengths, steps and times for now. It finds the cuts by following the rule above, and time to spare of up to an hour.
+- The model checks late days too, with random delays, lengths, shortest lengths, steps and times for now. It finds the cuts by following the rule above, and time to spare of up to an hour. Cuts are also checked on crowded days, where a shorter day is likelier to cost more.
 - Cycles, and the events that they name, are tried for every way to link four events.
 - Which times have to name their day is tried for every minute of the day, in every field that holds a time.
 - An outlook's memory is limited in tests with up to 500 spans and a day of delays.

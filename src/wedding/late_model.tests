@@ -1,13 +1,13 @@
 // Compares a late day with the slow model in model.tests, on random weddings.
 
 import random
-import ./contract { Contract }
+import ./contract { Contract, LateRate, Overtime }
 import ./cuts { advise_cuts }
 import ./late { LateDay, Length, Progress }
 import ./model { Day, by_name, day_of, duties_of, expect_same_day, id_of, is_on_clock }
 import ./model { model_day, random_delays, random_draft, settle }
 import ./outlook { Impossible }
-import ./plan { Draft, Plan, Problem }
+import ./plan { Draft, DraftEvent, Plan, Problem }
 import ./spare { time_to_spare }
 import ./timeline { Delay }
 import ./units { Money, Step, Time }
@@ -163,6 +163,52 @@ pub fn random_story(seed: u64) -> Story {
   Story { draft, delays: random_delays(seed, draft), lengths, now }
 }
 
+// A run of short events, with a late-night rate, release gaps and blocks on the same scale. So a
+// shorter day is far likelier to cost more than in a `random_story`.
+fn crowded_story(seed: u64) -> Story {
+  var rng = random.new(seed), events = List<DraftEvent>()
+  start = 23 * 60
+  var end = start
+  for number in 0..3 + rng.below(3) {
+    minutes = 4 + rng.below(7)
+    at = Time { minute: end + rng.below(8) }
+    events.push(DraftEvent { name: "e{number}", at, minutes, shortest_minutes: rng.below(minutes) })
+    end = at.minute + minutes
+  }
+
+  names: List<Text> = events.map(event => event.name)
+  late = names[rng.below(names.size)]
+  shuttle = Contract {
+    vendor: "shuttle",
+    events: names,
+    base_price: 0,
+    included_minutes: rng.below(20),
+    release_gap_minutes: 1 + rng.below(6),
+    overtime: Overtime {
+      block_minutes: 5 + rng.below(16),
+      block_price: 100,
+      late_night: [
+        LateRate { from: Time { minute: start + rng.below(end - start) }, block_price: 300 },
+      ],
+    },
+  }
+
+  band = Contract {
+    vendor: "band",
+    events: [late],
+    base_price: 0,
+    included_minutes: 10,
+    overtime: Overtime { block_minutes: 30, block_price: 500 },
+  }
+
+  Story {
+    draft: Draft { events, contracts: [shuttle, band], hard_curfew: Time { minute: end + 3 } },
+    delays: [(late, 1 + rng.below(8))],
+    lengths: List.filled_by(rng.below(2), _ => (names[names.size - 1], rng.below(20))),
+    now: start + rng.below(10),
+  }
+}
+
 // The library's answer to the same story.
 fn Story.late_day(self) -> LateDay {
   plan = Plan.of(@draft)
@@ -220,7 +266,9 @@ test "time to spare matches the model" (seed: u64, step: Step) {
 
 // Few random stories call for cuts, so each test tries several.
 fn late_stories(seed: u64) -> List<Story> {
-  List.filled_by(8, at => random_story(seed +% u64(2 * at))).filter(story => story.has_late_day())
+  stories = List.filled_by(8, at => random_story(seed +% u64(2 * at)))
+    + List.filled_by(8, at => crowded_story(seed +% u64(at)))
+  stories.filter(story => story.has_late_day())
 }
 
 fn expect_models_cuts(story: Story, step: Step) {
