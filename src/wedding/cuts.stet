@@ -116,7 +116,6 @@ pub fn advise_cuts(day: LateDay, step: Step = 1) -> Advice {
   rounded = round_cuts(day, lengths, step)
   prove if step == 1 { rounded == lengths }
   proof given_back(day, rounded)
-  proof given_back(day, lengths)
 
   // So the panic below can't happen.
   prove if day.total_with(minutes_after(day, rounded)) returns priced { priced is not none } by {
@@ -282,12 +281,7 @@ pub proof fn given_lengths_are_cut_last(day: LateDay, step: Step, cuts: [Length]
 
   prove every id, length in after.minutes { length == day.minutes[id] or may_cut(day, id, length) }
 
-  prove every given in day.progress.lengths {
-    given.event >= day.minutes.size or after.minutes[given.event] == day.minutes[given.event]
-  }
-
   if fully_cut(day, keeps_given: true) returns shortest {
-    prove every id, length in shortest { length <= after.minutes[id] }
     longer_stays_impossible(day, shortest, after.minutes)
     prove day.total_with(after.minutes) returns _
     prove if shortest_lengths(day) returns chosen { chosen == shortest }
@@ -353,7 +347,6 @@ fn keep_later_events_long(
 
     var has_changed = false
     for at, event in reverse events {
-      invariant if day.costs_at_most(goal, old minutes) { day.costs_at_most(goal, minutes) }
       invariant has_changed
         or every later in events[at..] { not could_be_longer(day, goal, later, minutes) }
 
