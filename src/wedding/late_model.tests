@@ -293,6 +293,16 @@ test "rounded cuts match the model" (seed: u64, step: Step) {
   for story in late_stories(seed) { expect_models_cuts(story, step) }
 }
 
+// Even among crowded stories, few need a second pass or are left unrounded. These include both.
+test "the cuts match the model on 1,000 crowded days" {
+  set_time_limit(120s)
+  for seed in 0..1000 {
+    story = crowded_story(u64(seed))
+    expect_models_cuts(story, 1)
+    expect_models_cuts(story, 4)
+  }
+}
+
 test "the advised lengths, given back, make the advised total and leave the past alone" (
   seed: u64,
   drawn: Step,
