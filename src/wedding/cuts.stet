@@ -290,6 +290,11 @@ pub proof fn given_lengths_are_cut_last(day: LateDay, step: Step, cuts: [Length]
 
 // The day at its shortest. A given length is kept, unless the day would then be impossible.
 fn shortest_lengths(day: LateDay) -> List<Size> {
+  claim match day.total_with(fully_cut(day, keeps_given: true)) {
+    some(_) => result == fully_cut(day, keeps_given: true)
+    none => result == fully_cut(day, keeps_given: false)
+  }
+
   with_given = fully_cut(day, keeps_given: true)
   if day.total_with(with_given) is none { fully_cut(day, keeps_given: false) } else { with_given }
 }
