@@ -67,3 +67,11 @@ grep -qx 'With these cuts: 4,000.00' out
 [ "$(grep -c ': 0 min to spare' out)" = 200 ]
 [ "$(grep -c '^Cut e[0-4] by 4 min, to 1$' out)" = 5 ]
 grep -qx 'With these cuts: 4,000.00' out
+
+# An overrun fills the week. No cuts to the others make up for it, so it's cut as well.
+sed '1s/^{/{"hard_curfew": "00:40+1", /' cuttable.json > curfew.json
+code=0
+"$PROGRAM" late curfew.json --length e0=8605 > out || code=$?
+[ "$code" = 1 ]
+[ "$(grep '^Cut ' out)" = 'Cut e0 by 8600 min, to 5' ]
+grep -qx 'With these cuts: 4,000.00' out
