@@ -117,9 +117,9 @@ Times are on a 24-hour clock, as in `18:30`, and may name their day: `00:30+1` i
 - Any time with a one-digit hour. So `6:00` is refused, while `06:00` and `6:00+0` are the morning.
 - The time of a hard curfew, a curfew fee or a late-night rate, if it's before 13:00. That includes `12:00` and `12:30`.
 
-**`+1` is a day, and not a time zone.** Write every time as the wedding's own clocks show it. A day is a single digit, so `23:30+01` is refused. But a zone that's written as `+1` can't be caught: `23:30+1` is always the next night.
-
 That doesn't catch every slip. An event at `10:00` or `11:30` is still in the morning, with no warning, so write `22:00` or `23:30` for the evening. A `Time` that a program builds from a number isn't restricted.
+
+**`+1` is a day, and not a time zone.** Write every time as the wedding's own clocks show it. A day is a single digit, so `23:30+01` is refused. But a zone that's written as `+1` can't be caught: `23:30+1` is always the next night.
 
 ### Nights
 
@@ -216,7 +216,7 @@ These are only tested:
 - A separate minute-by-minute model checks each cause of a jump, that no breach is listed twice, and the breaches with which `outlook` refuses an impossible day. It also checks the proved answers, in case a claim misstates a rule. It uses random weddings, some of which run past 06:00 or into a second night, with up to four delays at once of up to a week each, and outlooks of up to four hours. Quotes are also tried with any terms, lengths, starts and gaps that a draft can hold.
 - The model checks late days too, with random delays, lengths, shortest lengths, steps and times for now. It finds the cuts by following the rule above, and time to spare of up to an hour. Cuts are also checked on crowded days, where a shorter day is likelier to cost more.
 - Cycles, and the events that they name, are tried for every way to link four events.
-- Which times have to name their day is tried for every minute of the day, in every field that holds a time.
+- Which times have to name their day is tried for every minute of the day, in every field that holds a time. So that a time zone isn't read as a day, thousands of endings for a time are tried there too.
 - An outlook's memory is limited in tests with up to 500 spans and a day of delays.
 - A script adds the library to a new project, and runs the program above there.
 - The command's total, free slack, time to spare, cuts and exit code are compared with the model on random weddings. There, a step is also checked to leave the exit code, the timeline and the bill as they are. The rest of reading JSON, times and options, marking a total as over budget, and printing is tested on examples.
