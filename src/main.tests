@@ -1,20 +1,23 @@
 // These tests run the real main on a simulated machine.
 
 import json
-import server/scenarios { CommandResult, run_command, write_file }
+import server/scenarios { CommandResult, run_command }
+import ./command_tests/plans {
+  evening, evening_with, garden, garden_with_cuts, photos_and_send_off, rides_that_cost_more_if_cut,
+  rides_that_nearly_join, rides_with_every_charge, weekend,
+}
 import ./wedding/late_model { Story, random_story }
 import ./wedding/model { model_day, random_delays, random_draft }
 import ./wedding/units { Step, Time }
 
-// wedding/samples.tests describes this plan.
-const evening: Str = embed "../test/evening.json"
+// A test runs all of its commands in one scene, since `stet test --thorough` doesn't damage the
+// input of a second.
+fn with_command(scene: fn()) { scenarios.run(main, autostart: false, scene) }
 
-fn with_evening(scene: fn()) {
-  scenarios.run(main, autostart: false, files: [("plan", evening)], scene)
+// As `with_command`, on a machine that has this plan in the file "plan".
+fn with_plan_file(plan: Str, scene: fn()) {
+  scenarios.run(main, autostart: false, files: [("plan", plan)], scene)
 }
-
-// Returns the evening's JSON with another top-level field.
-fn evening_with(field: Str) -> Text { "\{{field}," + evening.trim_prefix("\{") }
 
 fn refused(message: Str) -> CommandResult {
   CommandResult { exit_code: 2, stderr: "wedding: {message}\n" }
@@ -40,14 +43,13 @@ test "bill shows the timeline, the spans and the charges" with scenarios {
     Total: 11,000.00
 
     """
-  with_evening(() => {
+  with_plan_file(evening, () => {
     expect run_command("bill plan --delay dinner=31") == CommandResult { stdout: expected }
   })
 }
 
 test "bill compares the total with the budget" with scenarios {
-  with_evening(() => {
-    write_file("plan", evening_with(`"budget": 10000`))
+  with_plan_file(evening_with(`"budget": 10000`), () => {
     expect run_command("bill plan").stdout.ends_with("which is within the budget of 10,000.00\n")
     expect run_command("bill plan --delay dinner=16 --delay dance=21").stdout
       .ends_with("which is 400.00 over the budget of 10,000.00\n")
@@ -66,7 +68,7 @@ test "an impossible day has each breach listed, and no price" with scenarios {
       venue finishes at 00:31+1, past the hard curfew of 00:30+1
 
     """
-  with_evening(() => {
+  with_command(() => {
     input = evening_with(`"budget": 999999999, "hard_curfew": "00:00+1"`)
     expect run_command("bill - --delay dance=61", input: input)
       == CommandResult { exit_code: 1, stdout: expected }
@@ -86,7 +88,7 @@ test "slack lists an event's jumps, its cutoff and when to prebook" with scenari
       Prebooking another hour of venue saves 150.00 at +31 to +60 min
 
     """
-  with_evening(() => {
+  with_command(() => {
     input = evening_with(`"budget": 11000`).replace("5000", `5000, "prebook_hour_price": 450`)
     expect run_command("slack - --event dinner", input: input) == CommandResult { stdout: expected }
   })
@@ -104,7 +106,7 @@ test "slack covers every event, and says when there may be more" with scenarios 
     dance at 20:00: at least 20 min of free slack
 
     """
-  with_evening(() => {
+  with_plan_file(evening, () => {
     expect run_command("slack plan --up-to 20") == CommandResult { stdout: expected }
   })
 }
@@ -115,14 +117,14 @@ test "slack reports a day that's impossible as planned" with scenarios {
       dance ends at 23:00, past the hard curfew of 22:00
 
     """
-  with_evening(() => {
+  with_command(() => {
     expect run_command("slack -", input: evening_with(`"hard_curfew": "22:00"`))
       == CommandResult { exit_code: 1, stdout: expected }
   })
 }
 
 test "bad input is refused" with scenarios {
-  with_evening(() => {
+  with_plan_file(evening, () => {
     expect run_command("bill x") == refused(`"x": no such file or folder`)
     expect run_command("bill plan --delay lunch=5") == refused(`no event is named "lunch"`)
     expect run_command("slack plan --event lunch") == refused(`no event is named "lunch"`)
@@ -153,7 +155,7 @@ test "slack shows a fall in the total, advice for one delay, and each breach at 
       Prebooking another hour of band saves 50.00 at +0 min
 
     """
-  with_evening(() => {
+  with_command(() => {
     expect run_command("slack - --event toast", input: plan) == CommandResult { stdout: expected }
   })
 }
@@ -164,7 +166,7 @@ test "a name in a plan can't control the terminal" with scenarios {
     .replace("venue", `\u001b[2Jvenue`)
     .replace("5000", `5000, "prebook_hour_price": 450`)
     .replace(`"minutes": 120`, `"minutes": 120, "shortest_minutes": 60`)
-  with_evening(() => {
+  with_command(() => {
     for command in ["bill -", "bill - --delay dance=61", "slack -", "late - --delay drinks=30"] {
       printed = run_command(command, input: input).stdout
       expect printed.contains("[2Jdinner") and printed.contains("[2Jvenue")
@@ -178,7 +180,7 @@ test "bill prints the model's total, or no price if the model passes a hard curf
   draft = random_draft(seed)
   delays = random_delays(seed, draft)
   command = "bill -" + delays.map(((name, minutes)) => " --delay {name}={minutes}").join("")
-  with_evening(() => {
+  with_command(() => {
     answer = run_command(command, input: json.encode(draft))
     if model_day(draft, delays).total() is some(total) {
       expect answer.exit_code == 0
@@ -192,7 +194,7 @@ test "bill prints the model's total, or no price if the model passes a hard curf
 
 test "slack prints the model's free slack for every event" (seed: u64) with scenarios {
   draft = random_draft(seed)
-  with_evening(() => {
+  with_command(() => {
     answer = run_command("slack -", input: json.encode(draft))
     planned = model_day(draft, []).total() else {
       expect answer.exit_code == 1 and not answer.stdout.contains("free slack")
@@ -216,16 +218,6 @@ test "slack prints the model's free slack for every event" (seed: u64) with scen
   })
 }
 
-// The rides are out of order, and the shuttle goes off the clock between them.
-const two_rides = `{"events": [{"name": "home", "at": "22:00", "minutes": 45},`
-  + `{"name": "a=b", "at": "15:00", "minutes": 40}],`
-  + `"contracts": [{"vendor": "shuttle", "events": ["home", "a=b"], "base_price": 600,`
-  + `"included_minutes": 30, "release_gap_minutes": 120, "prebook_hour_price": 100,`
-  + `"overtime": {"block_minutes": 30, "block_price": 60,`
-  + `"late_night": [{"from": "22:40", "block_price": 90}]},`
-  + `"curfew_fees": [{"after": "22:54", "price": 20}],`
-  + `"meal_break": {"every_minutes": 40, "price": 15}}]}`
-
 test "bill shows events in order of time, and every span and kind of charge" with scenarios {
   expected = """
     Event  Time
@@ -242,8 +234,8 @@ test "bill shows events in order of time, and every span and kind of charge" wit
     Total: 845.00
 
     """
-  with_evening(() => {
-    expect run_command("bill - --delay a=b=5 --delay home=10", input: two_rides)
+  with_command(() => {
+    expect run_command("bill - --delay a=b=5 --delay home=10", input: rides_with_every_charge)
       == CommandResult { stdout: expected }
   })
 }
@@ -263,13 +255,11 @@ test "slack shows events in order of time, and every cause and saving" with scen
       Prebooking another hour of shuttle saves 140.00 at +40 to +120 min
 
     """
-  with_evening(() => {
-    expect run_command("slack -", input: two_rides) == CommandResult { stdout: expected }
+  with_command(() => {
+    expect run_command("slack -", input: rides_with_every_charge)
+      == CommandResult { stdout: expected }
   })
 }
-
-// The caterer goes home at 20:00 and comes back for brunch. They have a rate and a fee from 23:00.
-const weekend: Str = embed "../test/weekend.json"
 
 // Returns the caterer's overtime, late night, meal breaks, curfew fees and total, as `bill` shows.
 fn caterer_charges(plan: Str) -> Text {
@@ -279,11 +269,11 @@ fn caterer_charges(plan: Str) -> Text {
 }
 
 test "the next day's brunch isn't billed as a late night" with scenarios {
-  with_evening(() => { expect caterer_charges(weekend) == "200.00 - - - 1,200.00" })
+  with_command(() => { expect caterer_charges(weekend) == "200.00 - - - 1,200.00" })
 }
 
 test "a night ends at 06:00" with scenarios {
-  with_evening(() => {
+  with_command(() => {
     expect caterer_charges(weekend.replace("10:00+1", "04:30+1"))
       == "200.00 50.00 - 400.00 1,650.00"
     expect caterer_charges(weekend.replace("10:00+1", "05:59+1")) == "200.00 - - 400.00 1,600.00"
@@ -293,7 +283,7 @@ test "a night ends at 06:00" with scenarios {
 
 test "the morning doesn't end a span, or change how its blocks are counted" with scenarios {
   plan = weekend.replace(` "release_gap_minutes": 240,`, "")
-  with_evening(() => {
+  with_command(() => {
     expect caterer_charges(plan) == "3,000.00 700.00 - 400.00 5,100.00"
     expect run_command("bill -", input: plan).stdout
       .contains("\ncaterer  18:00 to 12:00+1  900 min, billed as 30 x 30\n")
@@ -305,7 +295,7 @@ test "a second night needs its own rate and fee" with scenarios {
   two_nights = one_night
     .replace("150}", `150}, {"from": "23:00+1", "block_price": 150}`)
     .replace("400}", `400}, {"after": "23:00+1", "price": 400}`)
-  with_evening(() => {
+  with_command(() => {
     expect caterer_charges(one_night) == "200.00 - - - 1,200.00"
     expect caterer_charges(two_nights) == "200.00 100.00 - 400.00 1,700.00"
   })
@@ -319,7 +309,7 @@ test "slack shows where the night's fee begins, though brunch comes later" with 
       +181 min  1,600.00  caterer curfew fees +400.00
 
     """
-  with_evening(() => {
+  with_command(() => {
     expect run_command("slack - --event dinner --up-to 240", input: weekend)
       == CommandResult { stdout: expected }
   })
@@ -327,14 +317,12 @@ test "slack shows where the night's fee begins, though brunch comes later" with 
 
 test "a hard curfew doesn't lift in the morning" with scenarios {
   plan = `{"hard_curfew": "23:30",` + weekend.trim_prefix("\{")
-  with_evening(() => {
+  with_command(() => {
     answer = run_command("bill -", input: plan)
     expect answer.exit_code == 1
     expect answer.stdout.ends_with("  brunch ends at 12:00+1, past the hard curfew of 23:30\n")
   })
 }
-
-const garden: Str = embed "../examples/garden.json"
 
 test "a time that may mean the evening is refused, and its field is named" with scenarios {
   (was, now, field) = each(
@@ -345,7 +333,7 @@ test "a time that may mean the evening is refused, and its field is named" with 
     ("00:15+1", "12:59", "contracts[0].hard_curfew"),
   )
 
-  with_evening(() => {
+  with_command(() => {
     for command in ["bill -", "slack -"] {
       answer = run_command(command, input: garden.replace(was, now))
       expect answer.exit_code == 2 and answer.stdout == ""
@@ -365,7 +353,7 @@ test "a time zone isn't taken for a day, and the refusal says so" with scenarios
     ("late - --now 16:45+01", garden_with_cuts()),
   )
 
-  with_evening(() => {
+  with_command(() => {
     answer = run_command(command, input: plan)
     expect answer.exit_code == 2 and answer.stdout == ""
     expect answer.stderr.contains("+1 is a day, and not a time zone")
@@ -379,7 +367,7 @@ test "a hard curfew of +1 is on the next night, and one of +0 on the wedding's" 
     ("23:30", 1, "\nImpossible"),
   )
 
-  with_evening(() => {
+  with_command(() => {
     answer = run_command("bill - --delay dinner=30", input: garden.replace("00:15+1", curfew))
     expect answer.exit_code == exit_code and answer.stdout.contains(verdict)
   })
@@ -387,20 +375,20 @@ test "a hard curfew of +1 is on the next night, and one of +0 on the wedding's" 
 
 test "a fee may be from the morning if it names its day, or from 13:00 on" with scenarios {
   plan = garden.replace(`"after": "23:30"`, "\"after\": \"{each("11:30+0", "13:00")}\"")
-  with_evening(() => {
+  with_command(() => {
     expect run_command("bill -", input: plan).stdout.contains("\nTotal: 22,145.00,")
   })
 }
 
 test "an event may be in the morning if it names its day, or has a two-digit hour" with scenarios {
   plan = garden.replace("18:00", each("06:00", "6:00+0", "11:30"))
-  with_evening(() => {
+  with_command(() => {
     expect run_command("bill -", input: plan).stdout.contains("\ndinner       17:50 to 19:30\n")
   })
 }
 
 test "a hard curfew in the morning is printed like any other time" with scenarios {
-  with_evening(() => {
+  with_command(() => {
     printed = run_command(
       "bill -",
       input: garden.replace("00:30+1", "11:30+0").replace("00:15+1", "9:00+0"),
@@ -410,16 +398,9 @@ test "a hard curfew in the morning is printed like any other time" with scenario
   })
 }
 
-fn garden_with_cuts(shortest_dinner: Int = 85) -> Text {
-  garden
-    .replace(`"name": "cocktails",`, `"name": "cocktails", "shortest_minutes": 40,`)
-    .replace(`"name": "dinner",`, "\"name\": \"dinner\", \"shortest_minutes\": {shortest_dinner},")
-    .replace(`"name": "party",`, `"name": "party", "shortest_minutes": 120,`)
-}
-
 test "shortest lengths make no difference to bill or slack" with scenarios {
   command = each("bill -", "bill - --delay ceremony=45", "slack -")
-  with_evening(() => {
+  with_command(() => {
     answer = run_command(command, input: garden_with_cuts())
     expect answer.exit_code == 0 and answer == run_command(command, input: garden)
   })
@@ -427,7 +408,7 @@ test "shortest lengths make no difference to bill or slack" with scenarios {
 
 test "a shortest length above the event's own is refused" with scenarios {
   command = each("bill -", "slack -", "late -")
-  with_evening(() => {
+  with_command(() => {
     expect run_command(command, input: garden_with_cuts(shortest_dinner: 101))
       == refused("\"dinner\" has a `shortest_minutes` above its `minutes`")
   })
@@ -475,7 +456,7 @@ test "late has bill's timeline, with each vendor on the clock from their call ti
     With these cuts: 21,745.00
 
     """
-  with_evening(() => {
+  with_command(() => {
     (timeline, _) = run_command("bill - --delay ceremony=45", input: garden).stdout.cut_text("\n\n")
     expect late_garden("--delay ceremony=45 --now 16:45")
       == CommandResult { stdout: "{timeline}\n\n{expected}" }
@@ -483,7 +464,7 @@ test "late has bill's timeline, with each vendor on the clock from their call ti
 }
 
 test "a longer event pushes the rest, and a shorter one doesn't pull them" with scenarios {
-  with_evening(() => {
+  with_command(() => {
     longer = late_garden("--length dinner=85 --length dinner=130")
     expect rows(longer).has("first dance 20:20 to 20:30 30 min late")
     expect longer.stdout.contains("\nTotal: 23,660.00,")
@@ -493,12 +474,6 @@ test "a longer event pushes the rest, and a shorter one doesn't pull them" with 
     expect shorter.has("dinner: 15 min to spare")
   })
 }
-
-const shuttle_rides = `{"events": [{"name": "ride in", "at": "15:00", "minutes": 40},`
-  + `{"name": "ride home", "at": "17:00", "minutes": 40}],`
-  + `"contracts": [{"vendor": "shuttle", "events": ["ride in", "ride home"],`
-  + `"base_price": 500, "included_minutes": 0, "release_gap_minutes": 60,`
-  + `"overtime": {"block_minutes": 30, "block_price": 100}}]}`
 
 test "late joins spans that come less than a release gap apart" with scenarios {
   (options, spans, total) = each(
@@ -515,8 +490,8 @@ test "late joins spans that come less than a release gap apart" with scenarios {
     ),
   )
 
-  with_evening(() => {
-    printed = run_command("late - {options}", input: shuttle_rides).stdout
+  with_command(() => {
+    printed = run_command("late - {options}", input: rides_that_nearly_join).stdout
     expect printed.contains("Overtime\nshuttle  {spans}\n\n")
     expect printed.contains("\nTotal: {total}\nAs planned: 900.00\n")
   })
@@ -525,7 +500,7 @@ test "late joins spans that come less than a release gap apart" with scenarios {
 test "late gives a plan that's impossible as written just the answer of slack" with scenarios {
   input = evening_with(`"hard_curfew": "22:00"`)
   options = each("", "--delay dance=30", "--length dance=10")
-  with_evening(() => {
+  with_command(() => {
     answer = run_command("late - {options}", input: input)
     expect answer.exit_code == 1 and answer == run_command("slack -", input: input)
   })
@@ -549,7 +524,7 @@ test "late lists the time to spare of a day that's on time" with scenarios {
     No cuts are advised
 
     """
-  with_evening(() => {
+  with_command(() => {
     expect late_garden("").stdout.ends_with(expected)
     expect late_garden("--up-to 20").stdout.ends_with(expected.replace("35 min", "at least 20 min"))
   })
@@ -558,7 +533,7 @@ test "late lists the time to spare of a day that's on time" with scenarios {
 const spare_heading = "With no cuts, and one event at a time:"
 
 test "late lists no time to spare for an event that's over" with scenarios {
-  with_evening(() => {
+  with_command(() => {
     expect late_garden("--delay ceremony=45 --now 18:34").stdout
       .contains("21,745.00\n\n{spare_heading}\ncocktails: 5")
     expect late_garden("--delay ceremony=45 --now 18:35").stdout
@@ -570,7 +545,7 @@ test "late lists no time to spare for an event that's over" with scenarios {
 
 test "late warns that time to spare may not be free once the cuts are made" with scenarios {
   late = "--delay ceremony=45 --now 16:45"
-  with_evening(() => {
+  with_command(() => {
     expect late_garden("{late} --length cocktails=40 --length dinner=85 --length party=165").stdout
       .contains("\nTotal: 21,805.00,")
     expect late_garden(late).stdout.contains("\n\n{spare_heading}\nceremony: 5 min to spare\n")
@@ -578,7 +553,7 @@ test "late warns that time to spare may not be free once the cuts are made" with
 }
 
 test "the warning is printed just when there's a time to spare, even with no cuts" with scenarios {
-  with_evening(() => {
+  with_command(() => {
     expect late_garden("--now 23:00").stdout
       .ends_with("\n\n{spare_heading}\nride home: 0 min to spare\n\nNo cuts are advised\n")
     for options in ["--now 23:15", "--delay ceremony=90"] {
@@ -588,7 +563,7 @@ test "the warning is printed just when there's a time to spare, even with no cut
 }
 
 test "late refuses bad input" with scenarios {
-  with_evening(() => {
+  with_command(() => {
     for options in ["--now 6:00", "--now 01:00", "--now 24:00", "--now 18:00+7", "--up-to -1"] {
       answer = late_garden(options)
       expect answer.exit_code == 2 and answer.stdout == ""
@@ -608,7 +583,7 @@ test "late refuses bad input" with scenarios {
 }
 
 test "the advised lengths, given back, make the advised total" with scenarios {
-  with_evening(() => {
+  with_command(() => {
     answer = late_garden("--delay ceremony=45 --now 16:45 --length cocktails=40 --length dinner=85")
     expect answer.exit_code == 0 and answer.stdout.contains("\nTotal: 21,745.00,")
     expect answer.stdout.ends_with(" to spare\n\nNo cuts are advised\n")
@@ -630,7 +605,7 @@ test "late doesn't cut into the past, or cut an event that was given a length" w
     ("--length dinner=130 --now 19:00", "Cut party by 30 min, to 130", "22,150.00"),
   )
 
-  with_evening(() => {
+  with_command(() => {
     answer = late_garden(options)
     expect answer.exit_code == 0
     expect answer.stdout.ends_with(" to spare\n\n{cuts}\nWith these cuts: {total}\n")
@@ -650,7 +625,7 @@ test "an impossible day has no time to spare, and exits with 1 though cuts save 
     With these cuts: 22,210.00
 
     """
-  with_evening(() => {
+  with_command(() => {
     answer = late_garden("--delay ceremony=90")
     expect answer.exit_code == 1 and answer.stdout.ends_with(expected)
   })
@@ -664,7 +639,7 @@ test "late says when even every cut isn't enough" with scenarios {
     With these cuts: 25,040.00
     """
   (delay, advice) = each((150, every_cut), (151, "No cuts can make the day possible"))
-  with_evening(() => {
+  with_command(() => {
     answer = late_garden("--delay ceremony={delay}")
     expect answer.exit_code == 1
       and answer.stdout.ends_with("\nAs planned: 21,745.00\n\n{advice}\n")
@@ -683,7 +658,7 @@ test "an event that was given a length is cut if nothing else can save the day" 
     ),
   )
 
-  with_evening(() => {
+  with_command(() => {
     answer = late_garden(options)
     expect answer.exit_code == 1
     expect answer.stdout.ends_with("\n\n{cuts}\nWith these cuts: {total}\n")
@@ -691,7 +666,7 @@ test "an event that was given a length is cut if nothing else can save the day" 
 }
 
 test "a cut to a given length can be given back after it" with scenarios {
-  with_evening(() => {
+  with_command(() => {
     answer = late_garden("--length party=230 --now 22:45 --length party=170")
     expect answer.exit_code == 0 and answer.stdout.contains("\nTotal: 21,805.00,")
     expect answer.stdout.ends_with("\n\nNo cuts are advised\n")
@@ -700,7 +675,7 @@ test "a cut to a given length can be given back after it" with scenarios {
 
 test "a given length isn't cut into the past, or with no shortest length" with scenarios {
   (plan, now) = each((garden_with_cuts(), "23:46"), (copy garden, "22:45"))
-  with_evening(() => {
+  with_command(() => {
     answer = run_command("late - --length party=230 --now {now}", input: plan)
     expect answer.exit_code == 1
     expect answer.stdout.ends_with("\n\nNo cuts can make the day possible\n")
@@ -708,7 +683,7 @@ test "a given length isn't cut into the past, or with no shortest length" with s
 }
 
 test "a given length is kept if the day can be possible with it, at any price" with scenarios {
-  with_evening(() => {
+  with_command(() => {
     expect late_garden("--length dinner=195 --now 21:00").stdout
       .ends_with("\n\nCut party by 35 min, to 125\nWith these cuts: 24,890.00\n")
 
@@ -734,7 +709,7 @@ test "a step rounds each time to spare down, even one that's a lower bound" with
     No cuts are advised
 
     """
-  with_evening(() => {
+  with_command(() => {
     expect late_garden("--step 15").stdout.ends_with(expected)
     expect late_garden("--step 15 --up-to 20").stdout
       .ends_with(expected.replace("30 min", "at least 15 min"))
@@ -763,7 +738,7 @@ test "a step rounds the cuts up, and the last step counts" with scenarios {
     .replace(": 0 min", ": 2 min")
     .replace(": 5 min", ": 7 min")
     .replace("5 min, to 95", "3 min, to 97")
-  with_evening(() => {
+  with_command(() => {
     answer = late_garden("--delay ceremony=33 --now 16:35 --step 5")
     expect answer.exit_code == 0 and answer.stdout.ends_with(expected)
     expect rows(answer).has("ceremony 16:33 to 17:13 33 min late")
@@ -789,7 +764,7 @@ test "a step doesn't round a length that was given" with scenarios {
     With these cuts: 21,970.00
 
     """
-  with_evening(() => {
+  with_command(() => {
     answer = late_garden("--length dinner=123 --now 19:00 --step 10")
     expect answer.stdout.ends_with(expected) and rows(answer).has("dinner 18:00 to 20:03")
     expect rows(late_garden("--length dinner=123 --now 19:00")).has("Cut party by 23 min, to 137")
@@ -804,7 +779,7 @@ test "an impossible day stays so with a step" with scenarios {
     With these cuts: 22,210.00
     """
   (delay, advice) = each((88, rounded), (151, "No cuts can make the day possible"))
-  with_evening(() => {
+  with_command(() => {
     answer = late_garden("--delay ceremony={delay} --step 5")
     expect answer.exit_code == 1 and answer.stdout.contains("\nImpossible")
     expect answer.stdout.ends_with("\nAs planned: 21,745.00\n\n{advice}\n")
@@ -816,57 +791,36 @@ test "the total with the cuts is for the rounded ones" with scenarios {
     + `"contracts": [{"vendor": "band", "events": ["party"], "base_price": 1000,`
     + `"included_minutes": 60, "overtime": {"block_minutes": 10, "block_price": 50}}]}`
   (step, to, total) = each((7, 113, "1,300.00"), (20, 100, "1,250.00"))
-  with_evening(() => {
+  with_command(() => {
     printed = run_command("late - --delay party=7 --step {step}", input: plan).stdout
     expect printed.contains("\nTotal: 1,350.00\nAs planned: 1,300.00\n")
     expect printed.ends_with("\n\nCut party by {step} min, to {to}\nWith these cuts: {total}\n")
   })
 }
 
-// With the photos 15 minutes late, the car's spans join. A cut of 10 parts them again.
-const photos_and_send_off =
-  `{"events": [{"name": "photos", "at": "15:00", "minutes": 30, "shortest_minutes": 10},`
-    + `{"name": "send-off", "at": "15:45", "minutes": 5}],`
-    + `"contracts": [{"vendor": "car", "events": ["photos", "send-off"], "base_price": 500,`
-    + `"included_minutes": 30, "release_gap_minutes": 10,`
-    + `"overtime": {"block_minutes": 30, "block_price": 150}},`
-    + `{"vendor": "garden", "events": ["photos"], "base_price": 500, "included_minutes": 42,`
-    + `"overtime": {"block_minutes": 30, "block_price": 150}}]}`
-
 test "a cut isn't rounded if that would lose its saving" with scenarios {
   (terms, exit_code) = each(("", 0), (`, "hard_curfew": "15:42"`, 1))
   (step, cut) = each((10, "3 min, to 27"), (5, "5 min, to 25"))
   plan = photos_and_send_off.replace(`"garden"`, `"garden"` + terms)
-  with_evening(() => {
+  with_command(() => {
     answer = run_command("late - --delay photos=15 --step {step}", input: plan)
     expect answer.exit_code == exit_code
     expect answer.stdout.ends_with("\n\nCut photos by {cut}\nWith these cuts: 1,150.00\n")
   })
 }
 
-// With the ride in at its shortest, the shuttle's overtime begins at the late-night rate.
-const rides_and_party =
-  `{"events": [{"name": "ride in", "at": "15:00", "minutes": 60, "shortest_minutes": 45},`
-    + `{"name": "ride home", "at": "22:30", "minutes": 45, "shortest_minutes": 30},`
-    + `{"name": "party", "at": "23:00", "minutes": 60, "shortest_minutes": 50}],`
-    + `"contracts": [{"vendor": "shuttle", "events": ["ride in", "ride home"], "base_price": 500,`
-    + `"included_minutes": 75, "release_gap_minutes": 60,`
-    + `"overtime": {"block_minutes": 30, "block_price": 100,`
-    + `"late_night": [{"from": "23:00", "block_price": 150}]}},`
-    + `{"vendor": "band", "events": ["party"], "base_price": 500, "included_minutes": 60,`
-    + `"overtime": {"block_minutes": 30, "block_price": 150}}]}`
-
 test "a cut isn't advised if the others meet the goal without it" with scenarios {
   step = each("", " --step 5")
-  with_evening(() => {
-    printed = run_command("late - --delay party=10{step}", input: rides_and_party).stdout
+  with_command(() => {
+    printed =
+      run_command("late - --delay party=10{step}", input: rides_that_cost_more_if_cut).stdout
     expect printed.contains("\nTotal: 1,250.00\nAs planned: 1,100.00\n")
     expect printed.ends_with("\n\nCut party by 10 min, to 50\nWith these cuts: 1,100.00\n")
   })
 }
 
 test "a step is a whole number from 1 to 60, and only late takes one" with scenarios {
-  with_evening(() => {
+  with_command(() => {
     for command in [
       "late - --step 0", "late - --step 61", "late - --step 2.5", "late - --step -5",
       "bill - --step 5", "slack - --step 5",
@@ -893,7 +847,7 @@ test "late prints the model's total, time to spare and cuts" (seed: u64, drawn: 
   story = random_story(seed)
   (option, step) = each(("", 1), (" --step {drawn}", Int(drawn)))
   command = late_command(story) + option
-  with_evening(() => {
+  with_command(() => {
     answer = run_command(command, input: json.encode(story.draft))
     if not story.has_late_day() {
       expect answer.exit_code == if story.is_too_late() { 2 } else { 1 }
@@ -939,7 +893,7 @@ test "any times to spare have one heading, and are free if they're used as it sa
   set_time_limit(120s)
   story = random_story(seed)
   (command, input) = (late_command(story), json.encode(story.draft))
-  with_evening(() => {
+  with_command(() => {
     answer = run_command(command, input: input)
     spare = rows(answer).filter(row => row.ends_with(" to spare"))
     expect answer.stdout.count(spare_heading) == if spare.is_empty() { 0 } else { 1 }
@@ -961,7 +915,7 @@ test "a step changes only the figures in the advice, and only to the safe side" 
   set_time_limit(120s)
   story = random_story(seed)
   input = json.encode(story.draft)
-  with_evening(() => {
+  with_command(() => {
     exact = run_command(late_command(story), input: input)
     rounded = run_command("{late_command(story)} --step {step}", input: input)
     expect rounded.exit_code == exact.exit_code and rounded.stderr == exact.stderr

@@ -71,7 +71,7 @@ test "a given length that's below the shortest stays as it is, while another is 
 
 // One vendor's spans join if the first ride ends after 15:10, which saves a block of 150. The other
 // has a fee of 200 after 15:12.
-fn two_rides() -> Draft {
+fn rides_that_join() -> Draft {
   var draft = evening()
   draft.events = [
     DraftEvent { name: "in", at: Time { minute: 900 }, minutes: 10, shortest_minutes: 1 },
@@ -89,12 +89,12 @@ fn two_rides() -> Draft {
 
 test "a cut goes no further than it has to, though a deeper one costs more" {
   late = Progress { delays: [Delay { event: 0, minutes: 5 }] }
-  expect advised(two_rides(), Progress {}) == "no cuts"
-  expect advised(two_rides(), late) == "in 7, 5150.00"
+  expect advised(rides_that_join(), Progress {}) == "no cuts"
+  expect advised(rides_that_join(), late) == "in 7, 5150.00"
 }
 
 test "no cuts are advised if the shortest day would cost more than the uncut one" {
-  var draft = two_rides()
+  var draft = rides_that_join()
   draft.contracts[1].curfew_fees = [CurfewFee { after: Time { minute: 910 }, price: 200 }]
   draft.contracts[0].release_gap_minutes = 5
   draft.events[0].shortest_minutes = 5
@@ -122,7 +122,7 @@ test "a rounded cut doesn't end an event before now" {
 // The plan costs 5,150. With "in" 15 minutes late, the first vendor's spans join, and a cut of 3
 // avoids the second's fee. One of 10 also parts the spans again, which adds a block of 150.
 fn rides_that_part(fee: Money) -> Draft {
-  var draft = two_rides()
+  var draft = rides_that_join()
   draft.events[0].minutes = 30
   draft.events[1].at = Time { minute: 945 }
   draft.contracts[0].included_minutes = 30
