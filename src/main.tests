@@ -2,6 +2,9 @@
 
 import json
 import server/scenarios { CommandResult, run_command }
+import ./command_tests/answers {
+  cannot_be_saved, cuts, expect_advice, no_cuts, refused, rows, spare_heading,
+}
 import ./command_tests/plans {
   evening, evening_with, garden, garden_with_cuts, photos_and_send_off, rides_that_cost_more_if_cut,
   rides_that_nearly_join, rides_with_every_charge, weekend,
@@ -17,10 +20,6 @@ fn with_command(scene: fn()) { scenarios.run(main, autostart: false, scene) }
 // As `with_command`, on a machine that has this plan in the file "plan".
 fn with_plan_file(plan: Str, scene: fn()) {
   scenarios.run(main, autostart: false, files: [("plan", plan)], scene)
-}
-
-fn refused(message: Str) -> CommandResult {
-  CommandResult { exit_code: 2, stderr: "wedding: {message}\n" }
 }
 
 test "bill shows the timeline, the spans and the charges" with scenarios {
@@ -418,11 +417,6 @@ fn late_garden(options: Str) -> CommandResult {
   run_command("late - {options}", input: garden_with_cuts())
 }
 
-// The lines that were printed, without the padding in their tables.
-fn rows(answer: CommandResult) -> List<Text> {
-  answer.stdout.lines().map(line => line.words().list().join(" "))
-}
-
 test "late has bill's timeline, with each vendor on the clock from their call time" with scenarios {
   expected = """
     Vendor        On the clock    Overtime
@@ -530,16 +524,13 @@ test "late lists the time to spare of a day that's on time" with scenarios {
   })
 }
 
-const spare_heading = "With no cuts, and one event at a time:"
-
 test "late lists no time to spare for an event that's over" with scenarios {
   with_command(() => {
     expect late_garden("--delay ceremony=45 --now 18:34").stdout
       .contains("21,745.00\n\n{spare_heading}\ncocktails: 5")
     expect late_garden("--delay ceremony=45 --now 18:35").stdout
       .contains("21,745.00\n\n{spare_heading}\ndinner: 5")
-    expect late_garden("--now 00:30+1").stdout
-      .ends_with("\nAs planned: 21,745.00\n\nNo cuts are advised\n")
+    expect_advice(late_garden("--now 00:30+1"), no_cuts, after: "\nAs planned: 21,745.00")
   })
 }
 
@@ -554,8 +545,8 @@ test "late warns that time to spare may not be free once the cuts are made" with
 
 test "the warning is printed just when there's a time to spare, even with no cuts" with scenarios {
   with_command(() => {
-    expect late_garden("--now 23:00").stdout
-      .ends_with("\n\n{spare_heading}\nride home: 0 min to spare\n\nNo cuts are advised\n")
+    spare = "\n\n{spare_heading}\nride home: 0 min to spare"
+    expect_advice(late_garden("--now 23:00"), no_cuts, after: spare)
     for options in ["--now 23:15", "--delay ceremony=90"] {
       expect not late_garden(options).stdout.contains(spare_heading)
     }
@@ -586,29 +577,31 @@ test "the advised lengths, given back, make the advised total" with scenarios {
   with_command(() => {
     answer = late_garden("--delay ceremony=45 --now 16:45 --length cocktails=40 --length dinner=85")
     expect answer.exit_code == 0 and answer.stdout.contains("\nTotal: 21,745.00,")
-    expect answer.stdout.ends_with(" to spare\n\nNo cuts are advised\n")
+    expect_advice(answer, no_cuts, after: " to spare")
   })
 }
 
-test "late doesn't cut into the past, or cut an event that was given a length" with scenarios {
-  (options, cuts, total) = each(
+test "late doesn't cut into the past, or cut a given length on a day that's possible"
+    with scenarios {
+  (options, advice) = each(
     (
       "--delay ceremony=45 --now 18:25",
-      "Cut cocktails by 10 min, to 50\nCut dinner by 15 min, to 85\nCut party by 10 min, to 150",
-      "21,745.00",
+      cuts(
+        ["cocktails by 10 min, to 50", "dinner by 15 min, to 85", "party by 10 min, to 150"],
+        "21,745.00",
+      ),
     ),
     (
       "--delay ceremony=45 --now 18:35",
-      "Cut dinner by 15 min, to 85\nCut party by 20 min, to 140",
-      "21,970.00",
+      cuts(["dinner by 15 min, to 85", "party by 20 min, to 140"], "21,970.00"),
     ),
-    ("--length dinner=130 --now 19:00", "Cut party by 30 min, to 130", "22,150.00"),
+    ("--length dinner=130 --now 19:00", cuts(["party by 30 min, to 130"], "22,150.00")),
   )
 
   with_command(() => {
     answer = late_garden(options)
     expect answer.exit_code == 0
-    expect answer.stdout.ends_with(" to spare\n\n{cuts}\nWith these cuts: {total}\n")
+    expect_advice(answer, advice, after: " to spare")
   })
 }
 
@@ -632,36 +625,33 @@ test "an impossible day has no time to spare, and exits with 1 though cuts save 
 }
 
 test "late says when even every cut isn't enough" with scenarios {
-  every_cut = """
-    Cut cocktails by 20 min, to 40
-    Cut dinner by 15 min, to 85
-    Cut party by 40 min, to 120
-    With these cuts: 25,040.00
-    """
+  every_cut = cuts(
+    ["cocktails by 20 min, to 40", "dinner by 15 min, to 85", "party by 40 min, to 120"],
+    "25,040.00",
+  )
   (delay, advice) = each((150, every_cut), (151, "No cuts can make the day possible"))
   with_command(() => {
     answer = late_garden("--delay ceremony={delay}")
     expect answer.exit_code == 1
-      and answer.stdout.ends_with("\nAs planned: 21,745.00\n\n{advice}\n")
+    expect_advice(answer, advice, after: "\nAs planned: 21,745.00")
   })
 }
 
 test "an event that was given a length is cut if nothing else can save the day" with scenarios {
-  (options, cuts, total) = each(
-    ("--length party=230 --now 22:45", "Cut party by 60 min, to 170", "21,805.00"),
-    ("--length party=230 --now 22:45 --step 25", "Cut party by 65 min, to 165", "21,805.00"),
-    ("--length party=230 --now 23:45", "Cut party by 5 min, to 225", "23,825.00"),
+  (options, advice) = each(
+    ("--length party=230 --now 22:45", cuts(["party by 60 min, to 170"], "21,805.00")),
+    ("--length party=230 --now 22:45 --step 25", cuts(["party by 65 min, to 165"], "21,805.00")),
+    ("--length party=230 --now 23:45", cuts(["party by 5 min, to 225"], "23,825.00")),
     (
       "--length dinner=195 --length party=137 --now 21:00",
-      "Cut dinner by 15 min, to 180\nCut party by 17 min, to 120",
-      "24,350.00",
+      cuts(["dinner by 15 min, to 180", "party by 17 min, to 120"], "24,350.00"),
     ),
   )
 
   with_command(() => {
     answer = late_garden(options)
     expect answer.exit_code == 1
-    expect answer.stdout.ends_with("\n\n{cuts}\nWith these cuts: {total}\n")
+    expect_advice(answer, advice)
   })
 }
 
@@ -669,7 +659,7 @@ test "a cut to a given length can be given back after it" with scenarios {
   with_command(() => {
     answer = late_garden("--length party=230 --now 22:45 --length party=170")
     expect answer.exit_code == 0 and answer.stdout.contains("\nTotal: 21,805.00,")
-    expect answer.stdout.ends_with("\n\nNo cuts are advised\n")
+    expect_advice(answer, no_cuts)
   })
 }
 
@@ -678,17 +668,18 @@ test "a given length isn't cut into the past, or with no shortest length" with s
   with_command(() => {
     answer = run_command("late - --length party=230 --now {now}", input: plan)
     expect answer.exit_code == 1
-    expect answer.stdout.ends_with("\n\nNo cuts can make the day possible\n")
+    expect_advice(answer, cannot_be_saved)
   })
 }
 
 test "a given length is kept if the day can be possible with it, at any price" with scenarios {
   with_command(() => {
-    expect late_garden("--length dinner=195 --now 21:00").stdout
-      .ends_with("\n\nCut party by 35 min, to 125\nWith these cuts: 24,890.00\n")
+    long_dinner = late_garden("--length dinner=195 --now 21:00")
+    expect_advice(long_dinner, cuts(["party by 35 min, to 125"], "24,890.00"))
 
-    printed = late_garden("--length party=225 --now 22:45").stdout
-    expect printed.contains("\nTotal: 23,825.00,") and printed.ends_with("\nNo cuts are advised\n")
+    long_party = late_garden("--length party=225 --now 22:45")
+    expect long_party.stdout.contains("\nTotal: 23,825.00,")
+    expect_advice(long_party, no_cuts)
   })
 }
 
@@ -772,17 +763,15 @@ test "a step doesn't round a length that was given" with scenarios {
 }
 
 test "an impossible day stays so with a step" with scenarios {
-  rounded = """
-    Cut cocktails by 20 min, to 40
-    Cut dinner by 15 min, to 85
-    Cut party by 35 min, to 125
-    With these cuts: 22,210.00
-    """
+  rounded = cuts(
+    ["cocktails by 20 min, to 40", "dinner by 15 min, to 85", "party by 35 min, to 125"],
+    "22,210.00",
+  )
   (delay, advice) = each((88, rounded), (151, "No cuts can make the day possible"))
   with_command(() => {
     answer = late_garden("--delay ceremony={delay} --step 5")
     expect answer.exit_code == 1 and answer.stdout.contains("\nImpossible")
-    expect answer.stdout.ends_with("\nAs planned: 21,745.00\n\n{advice}\n")
+    expect_advice(answer, advice, after: "\nAs planned: 21,745.00")
   })
 }
 
@@ -792,9 +781,9 @@ test "the total with the cuts is for the rounded ones" with scenarios {
     + `"included_minutes": 60, "overtime": {"block_minutes": 10, "block_price": 50}}]}`
   (step, to, total) = each((7, 113, "1,300.00"), (20, 100, "1,250.00"))
   with_command(() => {
-    printed = run_command("late - --delay party=7 --step {step}", input: plan).stdout
-    expect printed.contains("\nTotal: 1,350.00\nAs planned: 1,300.00\n")
-    expect printed.ends_with("\n\nCut party by {step} min, to {to}\nWith these cuts: {total}\n")
+    answer = run_command("late - --delay party=7 --step {step}", input: plan)
+    expect answer.stdout.contains("\nTotal: 1,350.00\nAs planned: 1,300.00\n")
+    expect_advice(answer, cuts(["party by {step} min, to {to}"], total))
   })
 }
 
@@ -805,17 +794,16 @@ test "a cut isn't rounded if that would lose its saving" with scenarios {
   with_command(() => {
     answer = run_command("late - --delay photos=15 --step {step}", input: plan)
     expect answer.exit_code == exit_code
-    expect answer.stdout.ends_with("\n\nCut photos by {cut}\nWith these cuts: 1,150.00\n")
+    expect_advice(answer, cuts(["photos by {cut}"], "1,150.00"))
   })
 }
 
 test "a cut isn't advised if the others meet the goal without it" with scenarios {
   step = each("", " --step 5")
   with_command(() => {
-    printed =
-      run_command("late - --delay party=10{step}", input: rides_that_cost_more_if_cut).stdout
-    expect printed.contains("\nTotal: 1,250.00\nAs planned: 1,100.00\n")
-    expect printed.ends_with("\n\nCut party by 10 min, to 50\nWith these cuts: 1,100.00\n")
+    answer = run_command("late - --delay party=10{step}", input: rides_that_cost_more_if_cut)
+    expect answer.stdout.contains("\nTotal: 1,250.00\nAs planned: 1,100.00\n")
+    expect_advice(answer, cuts(["party by 10 min, to 50"], "1,100.00"))
   })
 }
 
@@ -871,20 +859,18 @@ test "late prints the model's total, time to spare and cuts" (seed: u64, drawn: 
         )) => "{name}: {if is_at_least { "at least " } else { "" }}{free} min to spare"
       )
 
-    (cuts, total) = story.cuts(step) else {
-      expect answer.stdout.ends_with("\n\nNo cuts can make the day possible\n")
+    (lengths, total) = story.cuts(step) else {
+      expect_advice(answer, cannot_be_saved)
       return
     }
 
-    printed = rows(answer).filter(row => row.starts_with("Cut ")).map(row => row.words().list())
-    expect printed.map(words => "{words[1]} {words[6]}") == cuts.map(((name, to)) => "{name} {to}")
-    last = if cuts.is_empty() {
-      "No cuts are advised"
+    listed = lengths.map(((name, to)) => "{name} by {story.length_of(name) - to} min, to {to}")
+    expect rows(answer).count(row => row.starts_with("Cut ")) == listed.size
+    if listed.is_empty() {
+      expect_advice(answer, no_cuts)
     } else {
-      "With these cuts: {total.text().with_commas()}"
+      expect_advice(answer, cuts(listed, total.text().with_commas()))
     }
-
-    expect answer.stdout.ends_with("\n{last}\n")
   })
 }
 
