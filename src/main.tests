@@ -7,122 +7,24 @@ import ./command_tests/answers {
 }
 import ./command_tests/plans {
   evening, evening_with, garden, garden_with_cuts, photos_and_send_off, rides_that_cost_more_if_cut,
-  rides_that_nearly_join, rides_with_every_charge, weekend,
+  rides_that_nearly_join,
 }
 import ./wedding/late_model { Story, random_story }
 import ./wedding/model { model_day, random_delays, random_draft }
 import ./wedding/units { Step, Time }
 
+with scenarios
+
 // A test runs all of its commands in one scene, since `stet test --thorough` doesn't damage the
 // input of a second.
-fn with_command(scene: fn()) { scenarios.run(main, autostart: false, scene) }
+pub fn with_command(scene: fn()) { scenarios.run(main, autostart: false, scene) }
 
 // As `with_command`, on a machine that has this plan in the file "plan".
-fn with_plan_file(plan: Str, scene: fn()) {
+pub fn with_plan_file(plan: Str, scene: fn()) {
   scenarios.run(main, autostart: false, files: [("plan", plan)], scene)
 }
 
-test "bill shows the timeline, the spans and the charges" with scenarios {
-  expected = """
-    Event   Time
-    drinks  17:00 to 17:45
-    dinner  18:31 to 20:31  31 min late
-    dance   20:31 to 23:31  31 min late
-
-    Vendor        On the clock      Overtime
-    photographer  17:00 to 20:31    16 min, billed as 1 x 30
-    band          20:01 to 23:31    none
-    venue         17:00 to 00:01+1  1 min, billed as 1 x 60
-
-    Vendor            Base  Overtime  Late night  Meal breaks  Curfew fees     Total
-    photographer  2,000.00    150.00           -            -            -  2,150.00
-    band          3,000.00         -           -            -            -  3,000.00
-    venue         5,000.00    600.00           -            -       250.00  5,850.00
-
-    Total: 11,000.00
-
-    """
-  with_plan_file(evening, () => {
-    expect run_command("bill plan --delay dinner=31") == CommandResult { stdout: expected }
-  })
-}
-
-test "bill compares the total with the budget" with scenarios {
-  with_plan_file(evening_with(`"budget": 10000`), () => {
-    expect run_command("bill plan").stdout.ends_with("which is within the budget of 10,000.00\n")
-    expect run_command("bill plan --delay dinner=16 --delay dance=21").stdout
-      .ends_with("which is 400.00 over the budget of 10,000.00\n")
-  })
-}
-
-test "an impossible day has each breach listed, and no price" with scenarios {
-  expected = """
-    Event   Time
-    drinks  17:00 to 17:45
-    dinner  18:00 to 20:00
-    dance   21:01 to 00:01+1  61 min late
-
-    Impossible, whatever the budget:
-      dance ends at 00:01+1, past the hard curfew of 00:00+1
-      venue finishes at 00:31+1, past the hard curfew of 00:30+1
-
-    """
-  with_command(() => {
-    input = evening_with(`"budget": 999999999, "hard_curfew": "00:00+1"`)
-    expect run_command("bill - --delay dance=61", input: input)
-      == CommandResult { exit_code: 1, stdout: expected }
-  })
-}
-
-test "slack lists an event's jumps, its cutoff and when to prebook" with scenarios {
-  expected = """
-    Total: 10,000.00, which is within the budget of 11,000.00
-
-    dinner at 18:00: 15 min of free slack
-      +16 min   10,150.00  photographer overtime +150.00
-      +21 min   10,400.00  venue curfew fees +250.00
-      +31 min   11,000.00  venue overtime +600.00
-      +46 min   11,150.00  photographer overtime +150.00 (over budget)
-      +61 min  impossible  venue finishes at 00:31+1, past the hard curfew of 00:30+1
-      Prebooking another hour of venue saves 150.00 at +31 to +60 min
-
-    """
-  with_command(() => {
-    input = evening_with(`"budget": 11000`).replace("5000", `5000, "prebook_hour_price": 450`)
-    expect run_command("slack - --event dinner", input: input) == CommandResult { stdout: expected }
-  })
-}
-
-test "slack covers every event, and says when there may be more" with scenarios {
-  expected = """
-    Total: 10,000.00
-
-    drinks at 17:00: at least 20 min of free slack
-
-    dinner at 18:00: 15 min of free slack
-      +16 min  10,150.00  photographer overtime +150.00
-
-    dance at 20:00: at least 20 min of free slack
-
-    """
-  with_plan_file(evening, () => {
-    expect run_command("slack plan --up-to 20") == CommandResult { stdout: expected }
-  })
-}
-
-test "slack reports a day that's impossible as planned" with scenarios {
-  expected = """
-    Impossible, whatever the budget:
-      dance ends at 23:00, past the hard curfew of 22:00
-
-    """
-  with_command(() => {
-    expect run_command("slack -", input: evening_with(`"hard_curfew": "22:00"`))
-      == CommandResult { exit_code: 1, stdout: expected }
-  })
-}
-
-test "bad input is refused" with scenarios {
+test "bad input is refused" {
   with_plan_file(evening, () => {
     expect run_command("bill x") == refused(`"x": no such file or folder`)
     expect run_command("bill plan --delay lunch=5") == refused(`no event is named "lunch"`)
@@ -137,29 +39,7 @@ test "bad input is refused" with scenarios {
   })
 }
 
-test "slack shows a fall in the total, advice for one delay, and each breach at the cutoff"
-    with scenarios {
-  // The band's included hour moves with the toast, and the dance follows 10 idle minutes later.
-  plan = `{"hard_curfew": "19:05", "events": [{"name": "toast", "at": "18:00", "minutes": 5},`
-    + `{"name": "dance", "at": "18:15", "minutes": 46, "after": [{"event": "toast"}]}],`
-    + `"contracts": [{"vendor": "band", "events": ["toast", "dance"], "base_price": 900,`
-    + `"included_minutes": 60, "overtime": {"block_minutes": 30, "block_price": 200},`
-    + `"prebook_hour_price": 150, "hard_curfew": "19:05"}]}`
-  expected = """
-    Total: 1,100.00
-
-    toast at 18:00: 14 min of free slack
-       +1 min      900.00  band overtime -200.00
-      +15 min  impossible  dance ends at 19:06, past the hard curfew of 19:05; band finishes at 19:06, past the hard curfew of 19:05
-      Prebooking another hour of band saves 50.00 at +0 min
-
-    """
-  with_command(() => {
-    expect run_command("slack - --event toast", input: plan) == CommandResult { stdout: expected }
-  })
-}
-
-test "a name in a plan can't control the terminal" with scenarios {
+test "a name in a plan can't control the terminal" {
   input = evening
     .replace("dinner", `\u001b[2Jdinner`)
     .replace("venue", `\u001b[2Jvenue`)
@@ -174,8 +54,7 @@ test "a name in a plan can't control the terminal" with scenarios {
   })
 }
 
-test "bill prints the model's total, or no price if the model passes a hard curfew" (seed: u64)
-    with scenarios {
+test "bill prints the model's total, or no price if the model passes a hard curfew" (seed: u64) {
   draft = random_draft(seed)
   delays = random_delays(seed, draft)
   command = "bill -" + delays.map(((name, minutes)) => " --delay {name}={minutes}").join("")
@@ -191,7 +70,7 @@ test "bill prints the model's total, or no price if the model passes a hard curf
   })
 }
 
-test "slack prints the model's free slack for every event" (seed: u64) with scenarios {
+test "slack prints the model's free slack for every event" (seed: u64) {
   draft = random_draft(seed)
   with_command(() => {
     answer = run_command("slack -", input: json.encode(draft))
@@ -217,187 +96,7 @@ test "slack prints the model's free slack for every event" (seed: u64) with scen
   })
 }
 
-test "bill shows events in order of time, and every span and kind of charge" with scenarios {
-  expected = """
-    Event  Time
-    a=b    15:05 to 15:45  5 min late
-    home   22:10 to 22:55  10 min late
-
-    Vendor   On the clock    Overtime
-    shuttle  15:05 to 15:45  10 min, billed as 1 x 30
-    shuttle  22:10 to 22:55  45 min, billed as 2 x 30
-
-    Vendor     Base  Overtime  Late night  Meal breaks  Curfew fees   Total
-    shuttle  600.00    180.00       30.00        15.00        20.00  845.00
-
-    Total: 845.00
-
-    """
-  with_command(() => {
-    expect run_command("bill - --delay a=b=5 --delay home=10", input: rides_with_every_charge)
-      == CommandResult { stdout: expected }
-  })
-}
-
-test "slack shows events in order of time, and every cause and saving" with scenarios {
-  expected = """
-    Total: 795.00
-
-    a=b at 15:00: at least 120 min of free slack
-      Prebooking another hour of shuttle saves 80.00 at +0 to +120 min
-
-    home at 22:00: 9 min of free slack
-      +10 min  845.00  shuttle late night +30.00, shuttle curfew fees +20.00
-      +40 min  875.00  shuttle late night +30.00
-      Prebooking another hour of shuttle saves 80.00 at +0 to +9 min
-      Prebooking another hour of shuttle saves 110.00 at +10 to +39 min
-      Prebooking another hour of shuttle saves 140.00 at +40 to +120 min
-
-    """
-  with_command(() => {
-    expect run_command("slack -", input: rides_with_every_charge)
-      == CommandResult { stdout: expected }
-  })
-}
-
-// Returns the caterer's overtime, late night, meal breaks, curfew fees and total, as `bill` shows.
-fn caterer_charges(plan: Str) -> Text {
-  printed = run_command("bill -", input: plan).stdout
-  row = printed.lines().last_where(line => line.starts_with("caterer")) else return printed
-  row.words().list()[2..].join(" ")
-}
-
-test "the next day's brunch isn't billed as a late night" with scenarios {
-  with_command(() => { expect caterer_charges(weekend) == "200.00 - - - 1,200.00" })
-}
-
-test "a night ends at 06:00" with scenarios {
-  with_command(() => {
-    expect caterer_charges(weekend.replace("10:00+1", "04:30+1"))
-      == "200.00 50.00 - 400.00 1,650.00"
-    expect caterer_charges(weekend.replace("10:00+1", "05:59+1")) == "200.00 - - 400.00 1,600.00"
-    expect caterer_charges(weekend.replace("10:00+1", "06:00+1")) == "200.00 - - - 1,200.00"
-  })
-}
-
-test "the morning doesn't end a span, or change how its blocks are counted" with scenarios {
-  plan = weekend.replace(` "release_gap_minutes": 240,`, "")
-  with_command(() => {
-    expect caterer_charges(plan) == "3,000.00 700.00 - 400.00 5,100.00"
-    expect run_command("bill -", input: plan).stdout
-      .contains("\ncaterer  18:00 to 12:00+1  900 min, billed as 30 x 30\n")
-  })
-}
-
-test "a second night needs its own rate and fee" with scenarios {
-  one_night = weekend.replace("10:00+1", "22:00+1")
-  two_nights = one_night
-    .replace("150}", `150}, {"from": "23:00+1", "block_price": 150}`)
-    .replace("400}", `400}, {"after": "23:00+1", "price": 400}`)
-  with_command(() => {
-    expect caterer_charges(one_night) == "200.00 - - - 1,200.00"
-    expect caterer_charges(two_nights) == "200.00 100.00 - 400.00 1,700.00"
-  })
-}
-
-test "slack shows where the night's fee begins, though brunch comes later" with scenarios {
-  expected = """
-    Total: 1,200.00
-
-    dinner at 18:00: 180 min of free slack
-      +181 min  1,600.00  caterer curfew fees +400.00
-
-    """
-  with_command(() => {
-    expect run_command("slack - --event dinner --up-to 240", input: weekend)
-      == CommandResult { stdout: expected }
-  })
-}
-
-test "a hard curfew doesn't lift in the morning" with scenarios {
-  plan = `{"hard_curfew": "23:30",` + weekend.trim_prefix("\{")
-  with_command(() => {
-    answer = run_command("bill -", input: plan)
-    expect answer.exit_code == 1
-    expect answer.stdout.ends_with("  brunch ends at 12:00+1, past the hard curfew of 23:30\n")
-  })
-}
-
-test "a time that may mean the evening is refused, and its field is named" with scenarios {
-  (was, now, field) = each(
-    ("18:00", "6:00", "events[4].at"),
-    (`"after": "23:30"`, `"after": "11:30"`, "contracts[0].curfew_fees[0].after"),
-    (`"from": "23:30"`, `"from": "11:30"`, "contracts[2].overtime.late_night[0].from"),
-    ("00:30+1", "12:30", "hard_curfew"),
-    ("00:15+1", "12:59", "contracts[0].hard_curfew"),
-  )
-
-  with_command(() => {
-    for command in ["bill -", "slack -"] {
-      answer = run_command(command, input: garden.replace(was, now))
-      expect answer.exit_code == 2 and answer.stdout == ""
-      expect answer.stderr.starts_with("wedding: \"{field}\": ")
-      expect answer.stderr.contains("24-hour clock") and answer.stderr.contains("00:30+1")
-    }
-  })
-}
-
-test "a time zone isn't taken for a day, and the refusal says so" with scenarios {
-  (command, plan) = each(
-    ("bill - --delay dinner=30", garden.replace("00:15+1", "23:30+01")),
-    ("bill -", garden.replace("16:00", "16:00+00")),
-    ("bill -", garden.replace(`"after": "23:30"`, `"after": "23:30+02"`)),
-    ("bill -", garden.replace(`"from": "23:30"`, `"from": "23:30+001"`)),
-    ("bill -", garden.replace("00:30+1", "00:30+01")),
-    ("late - --now 16:45+01", garden_with_cuts()),
-  )
-
-  with_command(() => {
-    answer = run_command(command, input: plan)
-    expect answer.exit_code == 2 and answer.stdout == ""
-    expect answer.stderr.contains("+1 is a day, and not a time zone")
-  })
-}
-
-test "a hard curfew of +1 is on the next night, and one of +0 on the wedding's" with scenarios {
-  (curfew, exit_code, verdict) = each(
-    ("23:30+1", 0, "\nTotal: 23,600.00,"),
-    ("23:30+0", 1, "\nImpossible"),
-    ("23:30", 1, "\nImpossible"),
-  )
-
-  with_command(() => {
-    answer = run_command("bill - --delay dinner=30", input: garden.replace("00:15+1", curfew))
-    expect answer.exit_code == exit_code and answer.stdout.contains(verdict)
-  })
-}
-
-test "a fee may be from the morning if it names its day, or from 13:00 on" with scenarios {
-  plan = garden.replace(`"after": "23:30"`, "\"after\": \"{each("11:30+0", "13:00")}\"")
-  with_command(() => {
-    expect run_command("bill -", input: plan).stdout.contains("\nTotal: 22,145.00,")
-  })
-}
-
-test "an event may be in the morning if it names its day, or has a two-digit hour" with scenarios {
-  plan = garden.replace("18:00", each("06:00", "6:00+0", "11:30"))
-  with_command(() => {
-    expect run_command("bill -", input: plan).stdout.contains("\ndinner       17:50 to 19:30\n")
-  })
-}
-
-test "a hard curfew in the morning is printed like any other time" with scenarios {
-  with_command(() => {
-    printed = run_command(
-      "bill -",
-      input: garden.replace("00:30+1", "11:30+0").replace("00:15+1", "9:00+0"),
-    ).stdout
-    expect printed.contains("dinner ends at 19:40, past the hard curfew of 11:30\n")
-    expect printed.contains("venue finishes at 23:10, past the hard curfew of 09:00\n")
-  })
-}
-
-test "shortest lengths make no difference to bill or slack" with scenarios {
+test "shortest lengths make no difference to bill or slack" {
   command = each("bill -", "bill - --delay ceremony=45", "slack -")
   with_command(() => {
     answer = run_command(command, input: garden_with_cuts())
@@ -405,7 +104,7 @@ test "shortest lengths make no difference to bill or slack" with scenarios {
   })
 }
 
-test "a shortest length above the event's own is refused" with scenarios {
+test "a shortest length above the event's own is refused" {
   command = each("bill -", "slack -", "late -")
   with_command(() => {
     expect run_command(command, input: garden_with_cuts(shortest_dinner: 101))
@@ -413,11 +112,11 @@ test "a shortest length above the event's own is refused" with scenarios {
   })
 }
 
-fn late_garden(options: Str) -> CommandResult {
+pub fn late_garden(options: Str) -> CommandResult {
   run_command("late - {options}", input: garden_with_cuts())
 }
 
-test "late has bill's timeline, with each vendor on the clock from their call time" with scenarios {
+test "late has bill's timeline, with each vendor on the clock from their call time" {
   expected = """
     Vendor        On the clock    Overtime
     venue         15:00 to 23:45  15 min, billed as 1 x 60
@@ -457,7 +156,7 @@ test "late has bill's timeline, with each vendor on the clock from their call ti
   })
 }
 
-test "a longer event pushes the rest, and a shorter one doesn't pull them" with scenarios {
+test "a longer event pushes the rest, and a shorter one doesn't pull them" {
   with_command(() => {
     longer = late_garden("--length dinner=85 --length dinner=130")
     expect rows(longer).has("first dance 20:20 to 20:30 30 min late")
@@ -469,7 +168,7 @@ test "a longer event pushes the rest, and a shorter one doesn't pull them" with 
   })
 }
 
-test "late joins spans that come less than a release gap apart" with scenarios {
+test "late joins spans that come less than a release gap apart" {
   (options, spans, total) = each(
     (
       `--delay "ride in=20"`,
@@ -491,7 +190,7 @@ test "late joins spans that come less than a release gap apart" with scenarios {
   })
 }
 
-test "late gives a plan that's impossible as written just the answer of slack" with scenarios {
+test "late gives a plan that's impossible as written just the answer of slack" {
   input = evening_with(`"hard_curfew": "22:00"`)
   options = each("", "--delay dance=30", "--length dance=10")
   with_command(() => {
@@ -500,7 +199,7 @@ test "late gives a plan that's impossible as written just the answer of slack" w
   })
 }
 
-test "late lists the time to spare of a day that's on time" with scenarios {
+test "late lists the time to spare of a day that's on time" {
   expected = """
     Total: 21,745.00, which is within the budget of 23,000.00
     As planned: 21,745.00
@@ -524,7 +223,7 @@ test "late lists the time to spare of a day that's on time" with scenarios {
   })
 }
 
-test "late lists no time to spare for an event that's over" with scenarios {
+test "late lists no time to spare for an event that's over" {
   with_command(() => {
     expect late_garden("--delay ceremony=45 --now 18:34").stdout
       .contains("21,745.00\n\n{spare_heading}\ncocktails: 5")
@@ -534,7 +233,7 @@ test "late lists no time to spare for an event that's over" with scenarios {
   })
 }
 
-test "late warns that time to spare may not be free once the cuts are made" with scenarios {
+test "late warns that time to spare may not be free once the cuts are made" {
   late = "--delay ceremony=45 --now 16:45"
   with_command(() => {
     expect late_garden("{late} --length cocktails=40 --length dinner=85 --length party=165").stdout
@@ -543,7 +242,7 @@ test "late warns that time to spare may not be free once the cuts are made" with
   })
 }
 
-test "the warning is printed just when there's a time to spare, even with no cuts" with scenarios {
+test "the warning is printed just when there's a time to spare, even with no cuts" {
   with_command(() => {
     spare = "\n\n{spare_heading}\nride home: 0 min to spare"
     expect_advice(late_garden("--now 23:00"), no_cuts, after: spare)
@@ -553,7 +252,7 @@ test "the warning is printed just when there's a time to spare, even with no cut
   })
 }
 
-test "late refuses bad input" with scenarios {
+test "late refuses bad input" {
   with_command(() => {
     for options in ["--now 6:00", "--now 01:00", "--now 24:00", "--now 18:00+7", "--up-to -1"] {
       answer = late_garden(options)
@@ -573,7 +272,7 @@ test "late refuses bad input" with scenarios {
   })
 }
 
-test "the advised lengths, given back, make the advised total" with scenarios {
+test "the advised lengths, given back, make the advised total" {
   with_command(() => {
     answer = late_garden("--delay ceremony=45 --now 16:45 --length cocktails=40 --length dinner=85")
     expect answer.exit_code == 0 and answer.stdout.contains("\nTotal: 21,745.00,")
@@ -581,8 +280,7 @@ test "the advised lengths, given back, make the advised total" with scenarios {
   })
 }
 
-test "late doesn't cut into the past, or cut a given length on a day that's possible"
-    with scenarios {
+test "late doesn't cut into the past, or cut a given length on a day that's possible" {
   (options, advice) = each(
     (
       "--delay ceremony=45 --now 18:25",
@@ -605,7 +303,7 @@ test "late doesn't cut into the past, or cut a given length on a day that's poss
   })
 }
 
-test "an impossible day has no time to spare, and exits with 1 though cuts save it" with scenarios {
+test "an impossible day has no time to spare, and exits with 1 though cuts save it" {
   expected = """
     Impossible, whatever the budget:
       ride home ends at 00:35+1, past the hard curfew of 00:30+1
@@ -624,7 +322,7 @@ test "an impossible day has no time to spare, and exits with 1 though cuts save 
   })
 }
 
-test "late says when even every cut isn't enough" with scenarios {
+test "late says when even every cut isn't enough" {
   every_cut = cuts(
     ["cocktails by 20 min, to 40", "dinner by 15 min, to 85", "party by 40 min, to 120"],
     "25,040.00",
@@ -637,7 +335,7 @@ test "late says when even every cut isn't enough" with scenarios {
   })
 }
 
-test "an event that was given a length is cut if nothing else can save the day" with scenarios {
+test "an event that was given a length is cut if nothing else can save the day" {
   (options, advice) = each(
     ("--length party=230 --now 22:45", cuts(["party by 60 min, to 170"], "21,805.00")),
     ("--length party=230 --now 22:45 --step 25", cuts(["party by 65 min, to 165"], "21,805.00")),
@@ -655,7 +353,7 @@ test "an event that was given a length is cut if nothing else can save the day" 
   })
 }
 
-test "a cut to a given length can be given back after it" with scenarios {
+test "a cut to a given length can be given back after it" {
   with_command(() => {
     answer = late_garden("--length party=230 --now 22:45 --length party=170")
     expect answer.exit_code == 0 and answer.stdout.contains("\nTotal: 21,805.00,")
@@ -663,7 +361,7 @@ test "a cut to a given length can be given back after it" with scenarios {
   })
 }
 
-test "a given length isn't cut into the past, or with no shortest length" with scenarios {
+test "a given length isn't cut into the past, or with no shortest length" {
   (plan, now) = each((garden_with_cuts(), "23:46"), (copy garden, "22:45"))
   with_command(() => {
     answer = run_command("late - --length party=230 --now {now}", input: plan)
@@ -672,7 +370,7 @@ test "a given length isn't cut into the past, or with no shortest length" with s
   })
 }
 
-test "a given length is kept if the day can be possible with it, at any price" with scenarios {
+test "a given length is kept if the day can be possible with it, at any price" {
   with_command(() => {
     long_dinner = late_garden("--length dinner=195 --now 21:00")
     expect_advice(long_dinner, cuts(["party by 35 min, to 125"], "24,890.00"))
@@ -683,7 +381,7 @@ test "a given length is kept if the day can be possible with it, at any price" w
   })
 }
 
-test "a step rounds each time to spare down, even one that's a lower bound" with scenarios {
+test "a step rounds each time to spare down, even one that's a lower bound" {
   expected = """
     As planned: 21,745.00
 
@@ -707,7 +405,7 @@ test "a step rounds each time to spare down, even one that's a lower bound" with
   })
 }
 
-test "a step rounds the cuts up, and the last step counts" with scenarios {
+test "a step rounds the cuts up, and the last step counts" {
   expected = """
     Total: 23,480.00, which is 480.00 over the budget of 23,000.00
     As planned: 21,745.00
@@ -740,7 +438,7 @@ test "a step rounds the cuts up, and the last step counts" with scenarios {
   })
 }
 
-test "a step doesn't round a length that was given" with scenarios {
+test "a step doesn't round a length that was given" {
   expected = """
     Total: 23,480.00, which is 480.00 over the budget of 23,000.00
     As planned: 21,745.00
@@ -762,7 +460,7 @@ test "a step doesn't round a length that was given" with scenarios {
   })
 }
 
-test "an impossible day stays so with a step" with scenarios {
+test "an impossible day stays so with a step" {
   rounded = cuts(
     ["cocktails by 20 min, to 40", "dinner by 15 min, to 85", "party by 35 min, to 125"],
     "22,210.00",
@@ -775,7 +473,7 @@ test "an impossible day stays so with a step" with scenarios {
   })
 }
 
-test "the total with the cuts is for the rounded ones" with scenarios {
+test "the total with the cuts is for the rounded ones" {
   plan = `{"events": [{"name": "party", "at": "20:00", "minutes": 120, "shortest_minutes": 60}],`
     + `"contracts": [{"vendor": "band", "events": ["party"], "base_price": 1000,`
     + `"included_minutes": 60, "overtime": {"block_minutes": 10, "block_price": 50}}]}`
@@ -787,7 +485,7 @@ test "the total with the cuts is for the rounded ones" with scenarios {
   })
 }
 
-test "a cut isn't rounded if that would lose its saving" with scenarios {
+test "a cut isn't rounded if that would lose its saving" {
   (terms, exit_code) = each(("", 0), (`, "hard_curfew": "15:42"`, 1))
   (step, cut) = each((10, "3 min, to 27"), (5, "5 min, to 25"))
   plan = photos_and_send_off.replace(`"garden"`, `"garden"` + terms)
@@ -798,7 +496,7 @@ test "a cut isn't rounded if that would lose its saving" with scenarios {
   })
 }
 
-test "a cut isn't advised if the others meet the goal without it" with scenarios {
+test "a cut isn't advised if the others meet the goal without it" {
   step = each("", " --step 5")
   with_command(() => {
     answer = run_command("late - --delay party=10{step}", input: rides_that_cost_more_if_cut)
@@ -807,7 +505,7 @@ test "a cut isn't advised if the others meet the goal without it" with scenarios
   })
 }
 
-test "a step is a whole number from 1 to 60, and only late takes one" with scenarios {
+test "a step is a whole number from 1 to 60, and only late takes one" {
   with_command(() => {
     for command in [
       "late - --step 0", "late - --step 61", "late - --step 2.5", "late - --step -5",
@@ -829,8 +527,7 @@ fn late_command(story: Story) -> Text {
   command
 }
 
-test "late prints the model's total, time to spare and cuts" (seed: u64, drawn: Step)
-    with scenarios {
+test "late prints the model's total, time to spare and cuts" (seed: u64, drawn: Step) {
   set_time_limit(120s)
   story = random_story(seed)
   (option, step) = each(("", 1), (" --step {drawn}", Int(drawn)))
@@ -874,8 +571,7 @@ test "late prints the model's total, time to spare and cuts" (seed: u64, drawn: 
   })
 }
 
-test "any times to spare have one heading, and are free if they're used as it says" (seed: u64)
-    with scenarios {
+test "any times to spare have one heading, and are free if they're used as it says" (seed: u64) {
   set_time_limit(120s)
   story = random_story(seed)
   (command, input) = (late_command(story), json.encode(story.draft))
@@ -897,7 +593,7 @@ test "any times to spare have one heading, and are free if they're used as it sa
 test "a step changes only the figures in the advice, and only to the safe side" (
   seed: u64,
   step: Step,
-) with scenarios {
+) {
   set_time_limit(120s)
   story = random_story(seed)
   input = json.encode(story.draft)
