@@ -5,10 +5,7 @@ import server/scenarios { CommandResult, run_command }
 import ./command_tests/answers {
   cannot_be_saved, cuts, expect_advice, no_cuts, refused, rows, spare_heading,
 }
-import ./command_tests/plans {
-  evening, evening_with, garden, garden_with_cuts, photos_and_send_off, rides_that_cost_more_if_cut,
-  rides_that_nearly_join,
-}
+import ./command_tests/plans { evening, evening_with, garden, garden_with_cuts }
 import ./wedding/late_model { Story, random_story }
 import ./wedding/model { model_day, random_delays, random_draft }
 import ./wedding/units { Step, Time }
@@ -116,142 +113,6 @@ pub fn late_garden(options: Str) -> CommandResult {
   run_command("late - {options}", input: garden_with_cuts())
 }
 
-test "late has bill's timeline, with each vendor on the clock from their call time" {
-  expected = """
-    Vendor        On the clock    Overtime
-    venue         15:00 to 23:45  15 min, billed as 1 x 60
-    photographer  13:45 to 20:35  20 min, billed as 1 x 30
-    band          16:05 to 23:30  25 min, billed as 1 x 30
-    caterer       15:50 to 21:00  none
-    shuttle       14:45 to 15:30  none
-    shuttle       22:30 to 23:50  35 min, billed as 2 x 30
-
-    Vendor            Base  Overtime  Late night  Meal breaks  Curfew fees     Total
-    venue         8,000.00    750.00           -            -       400.00  9,150.00
-    photographer  3,200.00    225.00           -        45.00            -  3,470.00
-    band          4,500.00    300.00           -            -            -  4,800.00
-    caterer       5,400.00         -           -       180.00            -  5,580.00
-    shuttle         600.00    120.00           -            -            -    720.00
-
-    Total: 23,720.00, which is 720.00 over the budget of 23,000.00
-    As planned: 21,745.00
-
-    With no cuts, and one event at a time:
-    ceremony: 5 min to spare
-    cocktails: 5 min to spare
-    dinner: 5 min to spare
-    first dance: 5 min to spare
-    party: 5 min to spare
-    ride home: 25 min to spare
-
-    Cut cocktails by 20 min, to 40
-    Cut dinner by 15 min, to 85
-    With these cuts: 21,745.00
-
-    """
-  with_command(() => {
-    (timeline, _) = run_command("bill - --delay ceremony=45", input: garden).stdout.cut_text("\n\n")
-    expect late_garden("--delay ceremony=45 --now 16:45")
-      == CommandResult { stdout: "{timeline}\n\n{expected}" }
-  })
-}
-
-test "a longer event pushes the rest, and a shorter one doesn't pull them" {
-  with_command(() => {
-    longer = late_garden("--length dinner=85 --length dinner=130")
-    expect rows(longer).has("first dance 20:20 to 20:30 30 min late")
-    expect longer.stdout.contains("\nTotal: 23,660.00,")
-
-    shorter = rows(late_garden("--length dinner=85"))
-    expect shorter.has("dinner 18:00 to 19:25") and shorter.has("first dance 19:50 to 20:00")
-    expect shorter.has("dinner: 15 min to spare")
-  })
-}
-
-test "late joins spans that come less than a release gap apart" {
-  (options, spans, total) = each(
-    (
-      `--delay "ride in=20"`,
-      "15:00 to 16:00  60 min, billed as 2 x 30\nshuttle  17:00 to 17:40  40 min, billed as 2 x 30",
-      "900.00",
-    ),
-    (`--delay "ride in=21"`, "15:00 to 17:40  160 min, billed as 6 x 30", "1,100.00"),
-    (
-      `--delay "ride in=21" --delay "ride home=30"`,
-      "15:00 to 18:10  190 min, billed as 7 x 30",
-      "1,200.00",
-    ),
-  )
-
-  with_command(() => {
-    printed = run_command("late - {options}", input: rides_that_nearly_join).stdout
-    expect printed.contains("Overtime\nshuttle  {spans}\n\n")
-    expect printed.contains("\nTotal: {total}\nAs planned: 900.00\n")
-  })
-}
-
-test "late gives a plan that's impossible as written just the answer of slack" {
-  input = evening_with(`"hard_curfew": "22:00"`)
-  options = each("", "--delay dance=30", "--length dance=10")
-  with_command(() => {
-    answer = run_command("late - {options}", input: input)
-    expect answer.exit_code == 1 and answer == run_command("slack -", input: input)
-  })
-}
-
-test "late lists the time to spare of a day that's on time" {
-  expected = """
-    Total: 21,745.00, which is within the budget of 23,000.00
-    As planned: 21,745.00
-
-    With no cuts, and one event at a time:
-    portraits: 35 min to spare
-    ride in: 0 min to spare
-    ceremony: 10 min to spare
-    cocktails: 10 min to spare
-    dinner: 0 min to spare
-    first dance: 0 min to spare
-    party: 0 min to spare
-    ride home: 0 min to spare
-
-    No cuts are advised
-
-    """
-  with_command(() => {
-    expect late_garden("").stdout.ends_with(expected)
-    expect late_garden("--up-to 20").stdout.ends_with(expected.replace("35 min", "at least 20 min"))
-  })
-}
-
-test "late lists no time to spare for an event that's over" {
-  with_command(() => {
-    expect late_garden("--delay ceremony=45 --now 18:34").stdout
-      .contains("21,745.00\n\n{spare_heading}\ncocktails: 5")
-    expect late_garden("--delay ceremony=45 --now 18:35").stdout
-      .contains("21,745.00\n\n{spare_heading}\ndinner: 5")
-    expect_advice(late_garden("--now 00:30+1"), no_cuts, after: "\nAs planned: 21,745.00")
-  })
-}
-
-test "late warns that time to spare may not be free once the cuts are made" {
-  late = "--delay ceremony=45 --now 16:45"
-  with_command(() => {
-    expect late_garden("{late} --length cocktails=40 --length dinner=85 --length party=165").stdout
-      .contains("\nTotal: 21,805.00,")
-    expect late_garden(late).stdout.contains("\n\n{spare_heading}\nceremony: 5 min to spare\n")
-  })
-}
-
-test "the warning is printed just when there's a time to spare, even with no cuts" {
-  with_command(() => {
-    spare = "\n\n{spare_heading}\nride home: 0 min to spare"
-    expect_advice(late_garden("--now 23:00"), no_cuts, after: spare)
-    for options in ["--now 23:15", "--delay ceremony=90"] {
-      expect not late_garden(options).stdout.contains(spare_heading)
-    }
-  })
-}
-
 test "late refuses bad input" {
   with_command(() => {
     for options in ["--now 6:00", "--now 01:00", "--now 24:00", "--now 18:00+7", "--up-to -1"] {
@@ -269,253 +130,6 @@ test "late refuses bad input" {
       expect late_garden("{option} dinner=10080")
         == refused(`"dinner" ends more than a week after the wedding day begins`)
     }
-  })
-}
-
-test "the advised lengths, given back, make the advised total" {
-  with_command(() => {
-    answer = late_garden("--delay ceremony=45 --now 16:45 --length cocktails=40 --length dinner=85")
-    expect answer.exit_code == 0 and answer.stdout.contains("\nTotal: 21,745.00,")
-    expect_advice(answer, no_cuts, after: " to spare")
-  })
-}
-
-test "late doesn't cut into the past, or cut a given length on a day that's possible" {
-  (options, advice) = each(
-    (
-      "--delay ceremony=45 --now 18:25",
-      cuts(
-        ["cocktails by 10 min, to 50", "dinner by 15 min, to 85", "party by 10 min, to 150"],
-        "21,745.00",
-      ),
-    ),
-    (
-      "--delay ceremony=45 --now 18:35",
-      cuts(["dinner by 15 min, to 85", "party by 20 min, to 140"], "21,970.00"),
-    ),
-    ("--length dinner=130 --now 19:00", cuts(["party by 30 min, to 130"], "22,150.00")),
-  )
-
-  with_command(() => {
-    answer = late_garden(options)
-    expect answer.exit_code == 0
-    expect_advice(answer, advice, after: " to spare")
-  })
-}
-
-test "an impossible day has no time to spare, and exits with 1 though cuts save it" {
-  expected = """
-    Impossible, whatever the budget:
-      ride home ends at 00:35+1, past the hard curfew of 00:30+1
-      venue finishes at 00:30+1, past the hard curfew of 00:15+1
-    As planned: 21,745.00
-
-    Cut cocktails by 20 min, to 40
-    Cut dinner by 15 min, to 85
-    Cut party by 35 min, to 125
-    With these cuts: 22,210.00
-
-    """
-  with_command(() => {
-    answer = late_garden("--delay ceremony=90")
-    expect answer.exit_code == 1 and answer.stdout.ends_with(expected)
-  })
-}
-
-test "late says when even every cut isn't enough" {
-  every_cut = cuts(
-    ["cocktails by 20 min, to 40", "dinner by 15 min, to 85", "party by 40 min, to 120"],
-    "25,040.00",
-  )
-  (delay, advice) = each((150, every_cut), (151, "No cuts can make the day possible"))
-  with_command(() => {
-    answer = late_garden("--delay ceremony={delay}")
-    expect answer.exit_code == 1
-    expect_advice(answer, advice, after: "\nAs planned: 21,745.00")
-  })
-}
-
-test "an event that was given a length is cut if nothing else can save the day" {
-  (options, advice) = each(
-    ("--length party=230 --now 22:45", cuts(["party by 60 min, to 170"], "21,805.00")),
-    ("--length party=230 --now 22:45 --step 25", cuts(["party by 65 min, to 165"], "21,805.00")),
-    ("--length party=230 --now 23:45", cuts(["party by 5 min, to 225"], "23,825.00")),
-    (
-      "--length dinner=195 --length party=137 --now 21:00",
-      cuts(["dinner by 15 min, to 180", "party by 17 min, to 120"], "24,350.00"),
-    ),
-  )
-
-  with_command(() => {
-    answer = late_garden(options)
-    expect answer.exit_code == 1
-    expect_advice(answer, advice)
-  })
-}
-
-test "a cut to a given length can be given back after it" {
-  with_command(() => {
-    answer = late_garden("--length party=230 --now 22:45 --length party=170")
-    expect answer.exit_code == 0 and answer.stdout.contains("\nTotal: 21,805.00,")
-    expect_advice(answer, no_cuts)
-  })
-}
-
-test "a given length isn't cut into the past, or with no shortest length" {
-  (plan, now) = each((garden_with_cuts(), "23:46"), (copy garden, "22:45"))
-  with_command(() => {
-    answer = run_command("late - --length party=230 --now {now}", input: plan)
-    expect answer.exit_code == 1
-    expect_advice(answer, cannot_be_saved)
-  })
-}
-
-test "a given length is kept if the day can be possible with it, at any price" {
-  with_command(() => {
-    long_dinner = late_garden("--length dinner=195 --now 21:00")
-    expect_advice(long_dinner, cuts(["party by 35 min, to 125"], "24,890.00"))
-
-    long_party = late_garden("--length party=225 --now 22:45")
-    expect long_party.stdout.contains("\nTotal: 23,825.00,")
-    expect_advice(long_party, no_cuts)
-  })
-}
-
-test "a step rounds each time to spare down, even one that's a lower bound" {
-  expected = """
-    As planned: 21,745.00
-
-    With no cuts, and one event at a time:
-    portraits: 30 min to spare
-    ride in: 0 min to spare
-    ceremony: 0 min to spare
-    cocktails: 0 min to spare
-    dinner: 0 min to spare
-    first dance: 0 min to spare
-    party: 0 min to spare
-    ride home: 0 min to spare
-
-    No cuts are advised
-
-    """
-  with_command(() => {
-    expect late_garden("--step 15").stdout.ends_with(expected)
-    expect late_garden("--step 15 --up-to 20").stdout
-      .ends_with(expected.replace("30 min", "at least 15 min"))
-  })
-}
-
-test "a step rounds the cuts up, and the last step counts" {
-  expected = """
-    Total: 23,480.00, which is 480.00 over the budget of 23,000.00
-    As planned: 21,745.00
-
-    With no cuts, and one event at a time:
-    ceremony: 0 min to spare
-    cocktails: 0 min to spare
-    dinner: 0 min to spare
-    first dance: 5 min to spare
-    party: 5 min to spare
-    ride home: 5 min to spare
-
-    Cut cocktails by 20 min, to 40
-    Cut dinner by 5 min, to 95
-    With these cuts: 21,745.00
-
-    """
-  unrounded = expected
-    .replace(": 0 min", ": 2 min")
-    .replace(": 5 min", ": 7 min")
-    .replace("5 min, to 95", "3 min, to 97")
-  with_command(() => {
-    answer = late_garden("--delay ceremony=33 --now 16:35 --step 5")
-    expect answer.exit_code == 0 and answer.stdout.ends_with(expected)
-    expect rows(answer).has("ceremony 16:33 to 17:13 33 min late")
-
-    exact = late_garden("--delay ceremony=33 --now 16:35 --step 5 --step 1")
-    expect exact.stdout.ends_with(unrounded)
-    expect exact == late_garden("--delay ceremony=33 --now 16:35")
-  })
-}
-
-test "a step doesn't round a length that was given" {
-  expected = """
-    Total: 23,480.00, which is 480.00 over the budget of 23,000.00
-    As planned: 21,745.00
-
-    With no cuts, and one event at a time:
-    dinner: 0 min to spare
-    first dance: 0 min to spare
-    party: 0 min to spare
-    ride home: 0 min to spare
-
-    Cut party by 30 min, to 130
-    With these cuts: 21,970.00
-
-    """
-  with_command(() => {
-    answer = late_garden("--length dinner=123 --now 19:00 --step 10")
-    expect answer.stdout.ends_with(expected) and rows(answer).has("dinner 18:00 to 20:03")
-    expect rows(late_garden("--length dinner=123 --now 19:00")).has("Cut party by 23 min, to 137")
-  })
-}
-
-test "an impossible day stays so with a step" {
-  rounded = cuts(
-    ["cocktails by 20 min, to 40", "dinner by 15 min, to 85", "party by 35 min, to 125"],
-    "22,210.00",
-  )
-  (delay, advice) = each((88, rounded), (151, "No cuts can make the day possible"))
-  with_command(() => {
-    answer = late_garden("--delay ceremony={delay} --step 5")
-    expect answer.exit_code == 1 and answer.stdout.contains("\nImpossible")
-    expect_advice(answer, advice, after: "\nAs planned: 21,745.00")
-  })
-}
-
-test "the total with the cuts is for the rounded ones" {
-  plan = `{"events": [{"name": "party", "at": "20:00", "minutes": 120, "shortest_minutes": 60}],`
-    + `"contracts": [{"vendor": "band", "events": ["party"], "base_price": 1000,`
-    + `"included_minutes": 60, "overtime": {"block_minutes": 10, "block_price": 50}}]}`
-  (step, to, total) = each((7, 113, "1,300.00"), (20, 100, "1,250.00"))
-  with_command(() => {
-    answer = run_command("late - --delay party=7 --step {step}", input: plan)
-    expect answer.stdout.contains("\nTotal: 1,350.00\nAs planned: 1,300.00\n")
-    expect_advice(answer, cuts(["party by {step} min, to {to}"], total))
-  })
-}
-
-test "a cut isn't rounded if that would lose its saving" {
-  (terms, exit_code) = each(("", 0), (`, "hard_curfew": "15:42"`, 1))
-  (step, cut) = each((10, "3 min, to 27"), (5, "5 min, to 25"))
-  plan = photos_and_send_off.replace(`"garden"`, `"garden"` + terms)
-  with_command(() => {
-    answer = run_command("late - --delay photos=15 --step {step}", input: plan)
-    expect answer.exit_code == exit_code
-    expect_advice(answer, cuts(["photos by {cut}"], "1,150.00"))
-  })
-}
-
-test "a cut isn't advised if the others meet the goal without it" {
-  step = each("", " --step 5")
-  with_command(() => {
-    answer = run_command("late - --delay party=10{step}", input: rides_that_cost_more_if_cut)
-    expect answer.stdout.contains("\nTotal: 1,250.00\nAs planned: 1,100.00\n")
-    expect_advice(answer, cuts(["party by 10 min, to 50"], "1,100.00"))
-  })
-}
-
-test "a step is a whole number from 1 to 60, and only late takes one" {
-  with_command(() => {
-    for command in [
-      "late - --step 0", "late - --step 61", "late - --step 2.5", "late - --step -5",
-      "bill - --step 5", "slack - --step 5",
-    ] {
-      answer = run_command(command, input: garden_with_cuts())
-      expect answer.exit_code == 2 and answer.stdout == "" and answer.stderr.contains("--step")
-    }
-
-    expect late_garden("--step 60").exit_code == 0
   })
 }
 

@@ -3,7 +3,6 @@
 import server/scenarios { CommandResult, run_command }
 import ../main { with_command, with_plan_file }
 import ./plans { evening, evening_with, rides_with_every_charge }
-import ../wedding/units { Time }
 
 with scenarios
 
