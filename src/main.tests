@@ -2,7 +2,7 @@
 // answers are in command_tests/, by subject.
 
 import server/scenarios { CommandResult, run_command }
-import ./command_tests/answers { refused }
+import ./command_tests/answers { cuts, expect_advice, refused }
 import ./command_tests/plans { evening, evening_with, garden, garden_with_cuts }
 
 with scenarios
@@ -52,6 +52,60 @@ test "late refuses bad input" {
       expect late_garden("{option} dinner=10080")
         == refused(`"dinner" ends more than a week after the wedding day begins`)
     }
+  })
+}
+
+test "late refuses bad input before it looks at a hard curfew" {
+  plan = garden_with_cuts().replace("00:30+1", "23:00")
+  with_command(() => {
+    as_written = run_command("late -", input: plan)
+    expect as_written.exit_code == 1 and as_written.stdout.contains("ride home ends at 23:15")
+    for option in ["--length dinner=10080", "--delay cake=5"] {
+      answer = run_command("late - {option}", input: plan)
+      expect answer.exit_code == 2 and answer.stdout == ""
+    }
+  })
+}
+
+test "of two delays for one event, the longer counts" {
+  delays =
+    each("--delay ceremony=45 --delay ceremony=10", "--delay ceremony=10 --delay ceremony=45")
+  (command, total) = each(("bill", "22,370.00"), ("late", "23,720.00"))
+  with_command(() => {
+    answer = run_command("{command} - {delays}", input: garden_with_cuts())
+    expect answer.stdout.contains("\nTotal: {total},")
+  })
+}
+
+test "the last --event and the last --up-to count" {
+  command = "slack - --event party --event dinner --up-to 120 --up-to 11"
+  expected = """
+    Total: 21,745.00, which is within the budget of 23,000.00
+
+    dinner at 18:00: 10 min of free slack
+      +11 min  22,045.00  band overtime +300.00
+
+    """
+  with_command(() => {
+    expect run_command(command, input: garden_with_cuts()) == CommandResult { stdout: expected }
+  })
+}
+
+test "the last --now counts, and 10:15 is the morning" {
+  with_command(() => {
+    night = late_garden("--delay ceremony=45 --now 10:15 --now 22:15")
+    expect_advice(night, cuts(["party by 35 min, to 125"], "22,150.00"))
+
+    morning = late_garden("--delay ceremony=45 --now 22:15 --now 10:15")
+    advice = cuts(["cocktails by 20 min, to 40", "dinner by 15 min, to 85"], "21,745.00")
+    expect_advice(morning, advice)
+  })
+}
+
+test "a price of 8.000 is 8.00" {
+  plan = garden_with_cuts().replace(`"base_price": 8000`, `"base_price": 8.000`)
+  with_command(() => {
+    expect run_command("bill -", input: plan).stdout.contains("\nTotal: 13,753.00,")
   })
 }
 

@@ -3,7 +3,7 @@
 import server/scenarios { run_command }
 import ../main { late_garden, with_command }
 import ./answers { cannot_be_saved, cuts, expect_advice, no_cuts }
-import ./plans { garden, garden_with_cuts, rides_that_cost_more_if_cut }
+import ./plans { garden, garden_with_cuts, photos_and_send_off, rides_that_cost_more_if_cut }
 
 with scenarios
 
@@ -47,6 +47,17 @@ test "a cut isn't advised if the others meet the goal without it" {
   })
 }
 
+test "no cuts are advised if the shortest day costs as much, though a small cut would save" {
+  plan = photos_and_send_off.replace(`"shortest_minutes": 10`, `"shortest_minutes": 20`)
+  with_command(() => {
+    answer = run_command("late - --delay photos=15", input: plan)
+    expect answer.stdout.contains("\nTotal: 1,300.00\n")
+    expect_advice(answer, no_cuts)
+    expect run_command("late - --delay photos=15 --length photos=27", input: plan).stdout
+      .contains("\nTotal: 1,150.00\n")
+  })
+}
+
 test "an impossible day has no time to spare, and exits with 1 though cuts save it" {
   expected = """
     Impossible, whatever the budget:
@@ -71,7 +82,7 @@ test "late says when even every cut isn't enough" {
     ["cocktails by 20 min, to 40", "dinner by 15 min, to 85", "party by 40 min, to 120"],
     "25,040.00",
   )
-  (delay, advice) = each((150, every_cut), (151, "No cuts can make the day possible"))
+  (delay, advice) = each((150, every_cut), (151, cannot_be_saved))
   with_command(() => {
     answer = late_garden("--delay ceremony={delay}")
     expect answer.exit_code == 1

@@ -2,7 +2,7 @@
 
 import server/scenarios { run_command }
 import ../main { late_garden, with_command }
-import ./answers { cuts, expect_advice, rows }
+import ./answers { cannot_be_saved, cuts, expect_advice, rows }
 import ./plans { garden, garden_with_cuts, photos_and_send_off }
 
 with scenarios
@@ -105,7 +105,7 @@ test "an impossible day stays so with a step" {
     ["cocktails by 20 min, to 40", "dinner by 15 min, to 85", "party by 35 min, to 125"],
     "22,210.00",
   )
-  (delay, advice) = each((88, rounded), (151, "No cuts can make the day possible"))
+  (delay, advice) = each((88, rounded), (151, cannot_be_saved))
   with_command(() => {
     answer = late_garden("--delay ceremony={delay} --step 5")
     expect answer.exit_code == 1 and answer.stdout.contains("\nImpossible")

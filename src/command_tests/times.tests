@@ -2,6 +2,7 @@
 
 import server/scenarios { run_command }
 import ../main { with_command }
+import ./answers { rows }
 import ./plans { garden, garden_with_cuts }
 
 with scenarios
@@ -36,6 +37,17 @@ test "an event may be in the morning if it names its day, or has a two-digit hou
   plan = garden.replace("18:00", each("06:00", "6:00+0", "11:30"))
   with_command(() => {
     expect run_command("bill -", input: plan).stdout.contains("\ndinner       17:50 to 19:30\n")
+  })
+}
+
+test "a brunch that doesn't name its day is put on the wedding night" {
+  (at, time) = each(("10:00", "23:15 to 00:45+1"), ("10:00+1", "10:00+1 to 11:30+1"))
+  brunch = `{"name": "brunch", "minutes": 90, "at": "<at>", "after": [{"event": "ride home"}]}`
+  plan = garden_with_cuts()
+    .replace(`"hard_curfew": "00:30+1",`, "")
+    .replace(`"gap_minutes": 5}]}`, `"gap_minutes": 5}]}, ` + brunch.replace("<at>", at))
+  with_command(() => {
+    expect rows(run_command("bill -", input: plan)).has("brunch {time}")
   })
 }
 
