@@ -48,6 +48,13 @@ pub spec fn are_as_deep(cuts: [Length], needed: [Length]) -> Bool {
   }
 }
 
+// Whether each event has the length that it's cut to, or else the one that it had.
+spec fn are_minutes_after(minutes: [Size], day: LateDay, cuts: [Length]) -> Bool {
+  minutes.size == day.minutes.size and every id, length in minutes {
+    length == (cuts.last_where(cut => cut.event == id)?.minutes else day.minutes[id])
+  }
+}
+
 // The most that the day should cost. It's none if the day is impossible at its shortest.
 pub spec fn goal_of(day: LateDay) -> Money? {
   max(day.planned_total, try day.total_with(shortest_lengths(day)))
@@ -127,50 +134,6 @@ pub fn advise_cuts(day: LateDay, step: Step = 1) -> Advice {
   if total > exact_total { exact } else { :cuts(rounded, total) }
 }
 
-fn round_cuts(day: LateDay, cuts: [Length], step: Step) -> List<Length> {
-  proved require every cut in cuts { may_cut(day, cut.event, cut.minutes) }
-
-  claim result.size == cuts.size
-    and every at, cut in cuts { result[at] == round_cut(day, cut, step) }
-
-  cuts.map(cut => round_cut(day, cut, step))
-}
-
-fn round_cut(day: LateDay, cut: Length, step: Step) -> Length {
-  proved require may_cut(day, cut.event, cut.minutes)
-
-  // It's the next multiple of the step, or else the deepest cut that's allowed.
-  claim result.event == cut.event and may_cut(day, cut.event, result.minutes)
-  claim result.minutes <= cut.minutes and every length in result.minutes + 1..=cut.minutes {
-    (day.minutes[cut.event] - length) % step != 0
-  }
-
-  claim (day.minutes[cut.event] - result.minutes) % step == 0
-    or not may_cut(day, cut.event, result.minutes - 1)
-
-  uncut = day.minutes[cut.event]
-  lost = (uncut - cut.minutes).round_up(step)
-  Length { event: cut.event, minutes: max(uncut - lost, shortest_length(day, cut.event)) }
-}
-
-spec fn are_minutes_after(minutes: [Size], day: LateDay, cuts: [Length]) -> Bool {
-  minutes.size == day.minutes.size and every id, length in minutes {
-    length == (cuts.last_where(cut => cut.event == id)?.minutes else day.minutes[id])
-  }
-}
-
-// How long each event is, once these cuts are made.
-fn minutes_after(day: LateDay, cuts: [Length]) -> List<Size> {
-  require every cut in cuts { cut.event < day.minutes.size }
-
-  claim never panics
-  claim are_minutes_after(result, day, cuts)
-
-  var minutes = copy day.minutes
-  for cut in cuts { minutes[cut.event] = cut.minutes }
-  minutes
-}
-
 // The advice to the minute.
 fn exact_cuts(day: LateDay) -> Advice {
   // Cuts are advised just when the day misses the goal, and they meet it.
@@ -221,71 +184,6 @@ fn exact_cuts(day: LateDay) -> Advice {
   prove minutes_after(day, lengths) == kept
 
   :cuts(lengths, total)
-}
-
-// Cuts that are allowed change nothing that has already happened, even by moving other events.
-pub proof fn cuts_leave_the_past_alone(day: LateDay, cuts: [Length], after: LateDay) {
-  require after.adds_lengths(day, cuts)
-  require every cut in cuts { may_cut(day, cut.event, cut.minutes) }
-
-  claim if day.progress.now is some(now) {
-    every id, time in day.quote.times { is_same_until(now.minute, after.quote.times[id], time) }
-  }
-
-  if day.progress.now is some(now) {
-    past_is_kept(day, after.minutes, after.quote.times, now.minute, day.minutes.size)
-  }
-}
-
-// Nor are they refused when they're given back, since the day still ends within the week.
-pub proof fn cut_day_ends_within_week(day: LateDay, cuts: [Length], given: Progress) {
-  require given.delays == day.progress.delays and given.lengths == day.progress.lengths + cuts
-  require every cut in cuts { may_cut(day, cut.event, cut.minutes) }
-
-  claim if replace_lengths(day.plan, given.lengths) returns minutes
-      and schedule_with(day.plan.events, minutes, given.delays) returns _ {
-    not ends_after_week(day.plan, given)
-  }
-
-  if replace_lengths(day.plan, given.lengths) returns minutes
-      and schedule_with(day.plan.events, minutes, given.delays) returns times {
-    prove every id, length in minutes { length <= day.minutes[id] }
-    none_starts_later(
-      day.plan.events, minutes, day.minutes, given.delays, times, day.quote.times, minutes.size,
-    )
-  }
-}
-
-// If a day is said to be beyond saving, it's impossible with any cuts that are allowed, even to
-// events that were given a length.
-pub proof fn no_cuts_would_save_it(day: LateDay, step: Step, cuts: [Length], after: LateDay) {
-  require after.adds_lengths(day, cuts)
-  require every cut in cuts { may_cut(day, cut.event, cut.minutes) }
-
-  claim if advise_cuts(day, step) returns :cannot_be_saved { after.quote.outcome is :impossible(_) }
-
-  prove every id, length in after.minutes { length == day.minutes[id] or may_cut(day, id, length) }
-
-  if fully_cut(day, keeps_given: false) returns shortest {
-    longer_stays_impossible(day, shortest, after.minutes)
-  }
-}
-
-// If some cuts would make the day possible and keep the given lengths, the advice keeps them too.
-pub proof fn given_lengths_are_cut_last(day: LateDay, step: Step, cuts: [Length], after: LateDay) {
-  require after.adds_lengths(day, cuts) and after.quote.outcome is :possible(_)
-  require every cut in cuts { may_cut(day, cut.event, cut.minutes) }
-  require keeps_given_lengths(day, cuts)
-
-  claim if advise_cuts(day, step) returns :cuts(listed, _) { keeps_given_lengths(day, listed) }
-
-  prove every id, length in after.minutes { length == day.minutes[id] or may_cut(day, id, length) }
-
-  if fully_cut(day, keeps_given: true) returns shortest {
-    longer_stays_impossible(day, shortest, after.minutes)
-    prove day.total_with(after.minutes) returns _
-    prove if shortest_lengths(day) returns chosen { chosen == shortest }
-  }
 }
 
 // The day at its shortest. A given length is kept, unless the day would then be impossible.
@@ -373,4 +271,107 @@ fn longest_within(day: LateDay, goal: Money, event: EventId, minutes: [Size]) ->
   }
 
   minutes[event]
+}
+
+fn round_cuts(day: LateDay, cuts: [Length], step: Step) -> List<Length> {
+  proved require every cut in cuts { may_cut(day, cut.event, cut.minutes) }
+
+  claim result.size == cuts.size
+    and every at, cut in cuts { result[at] == round_cut(day, cut, step) }
+
+  cuts.map(cut => round_cut(day, cut, step))
+}
+
+fn round_cut(day: LateDay, cut: Length, step: Step) -> Length {
+  proved require may_cut(day, cut.event, cut.minutes)
+
+  // It's the next multiple of the step, or else the deepest cut that's allowed.
+  claim result.event == cut.event and may_cut(day, cut.event, result.minutes)
+  claim result.minutes <= cut.minutes and every length in result.minutes + 1..=cut.minutes {
+    (day.minutes[cut.event] - length) % step != 0
+  }
+
+  claim (day.minutes[cut.event] - result.minutes) % step == 0
+    or not may_cut(day, cut.event, result.minutes - 1)
+
+  uncut = day.minutes[cut.event]
+  lost = (uncut - cut.minutes).round_up(step)
+  Length { event: cut.event, minutes: max(uncut - lost, shortest_length(day, cut.event)) }
+}
+
+// How long each event is, once these cuts are made.
+fn minutes_after(day: LateDay, cuts: [Length]) -> List<Size> {
+  require every cut in cuts { cut.event < day.minutes.size }
+
+  claim never panics
+  claim are_minutes_after(result, day, cuts)
+
+  var minutes = copy day.minutes
+  for cut in cuts { minutes[cut.event] = cut.minutes }
+  minutes
+}
+
+// Cuts that are allowed change nothing that has already happened, even by moving other events.
+pub proof fn cuts_leave_the_past_alone(day: LateDay, cuts: [Length], after: LateDay) {
+  require after.adds_lengths(day, cuts)
+  require every cut in cuts { may_cut(day, cut.event, cut.minutes) }
+
+  claim if day.progress.now is some(now) {
+    every id, time in day.quote.times { is_same_until(now.minute, after.quote.times[id], time) }
+  }
+
+  if day.progress.now is some(now) {
+    past_is_kept(day, after.minutes, after.quote.times, now.minute, day.minutes.size)
+  }
+}
+
+// Nor are they refused when they're given back, since the day still ends within the week.
+pub proof fn cut_day_ends_within_week(day: LateDay, cuts: [Length], given: Progress) {
+  require given.delays == day.progress.delays and given.lengths == day.progress.lengths + cuts
+  require every cut in cuts { may_cut(day, cut.event, cut.minutes) }
+
+  claim if replace_lengths(day.plan, given.lengths) returns minutes
+      and schedule_with(day.plan.events, minutes, given.delays) returns _ {
+    not ends_after_week(day.plan, given)
+  }
+
+  if replace_lengths(day.plan, given.lengths) returns minutes
+      and schedule_with(day.plan.events, minutes, given.delays) returns times {
+    prove every id, length in minutes { length <= day.minutes[id] }
+    none_starts_later(
+      day.plan.events, minutes, day.minutes, given.delays, times, day.quote.times, minutes.size,
+    )
+  }
+}
+
+// If a day is said to be beyond saving, it's impossible with any cuts that are allowed, even to
+// events that were given a length.
+pub proof fn no_cuts_would_save_it(day: LateDay, step: Step, cuts: [Length], after: LateDay) {
+  require after.adds_lengths(day, cuts)
+  require every cut in cuts { may_cut(day, cut.event, cut.minutes) }
+
+  claim if advise_cuts(day, step) returns :cannot_be_saved { after.quote.outcome is :impossible(_) }
+
+  prove every id, length in after.minutes { length == day.minutes[id] or may_cut(day, id, length) }
+
+  if fully_cut(day, keeps_given: false) returns shortest {
+    longer_stays_impossible(day, shortest, after.minutes)
+  }
+}
+
+// If some cuts would make the day possible and keep the given lengths, the advice keeps them too.
+pub proof fn given_lengths_are_cut_last(day: LateDay, step: Step, cuts: [Length], after: LateDay) {
+  require after.adds_lengths(day, cuts) and after.quote.outcome is :possible(_)
+  require every cut in cuts { may_cut(day, cut.event, cut.minutes) }
+  require keeps_given_lengths(day, cuts)
+
+  claim if advise_cuts(day, step) returns :cuts(listed, _) { keeps_given_lengths(day, listed) }
+
+  prove every id, length in after.minutes { length == day.minutes[id] or may_cut(day, id, length) }
+
+  if fully_cut(day, keeps_given: true) returns shortest {
+    longer_stays_impossible(day, shortest, after.minutes)
+    prove day.total_with(after.minutes) returns _
+    prove if shortest_lengths(day) returns chosen { chosen == shortest }
+  }
 }
