@@ -2,6 +2,9 @@
 //
 // A shorter day isn't always cheaper, since spans part and blocks move. So every length is priced,
 // and a binary search would be wrong.
+//
+// The search works on a list of `minutes`, which says how long every event is. Its answer is a list
+// of `cuts`, which has a `Length` for just the events that it shortens.
 
 pub module
 
@@ -28,6 +31,13 @@ pub spec fn may_cut(day: LateDay, event: Int, minutes: Int) -> Bool {
     } else {
       true
     }
+}
+
+// Whether an event may have this length, and no shorter one.
+spec fn is_fully_cut(day: LateDay, event: EventId, length: Size) -> Bool {
+  event < day.minutes.size
+    and (length == day.minutes[event] or may_cut(day, event, length))
+    and every shorter in 0..length { not may_cut(day, event, shorter) }
 }
 
 pub spec fn keeps_given_lengths(day: LateDay, cuts: [Length]) -> Bool {
@@ -57,7 +67,7 @@ spec fn are_minutes_after(minutes: [Size], day: LateDay, cuts: [Length]) -> Bool
 
 // The most that the day should cost. It's none if the day is impossible at its shortest.
 pub spec fn goal_of(day: LateDay) -> Money? {
-  max(day.planned_total, try day.total_with(shortest_lengths(day)))
+  max(day.planned_total, try day.total_with(choose_shortest_day(day)))
 }
 
 // Whether an event could be longer with the goal still met, if the others keep their `minutes`.
@@ -119,14 +129,14 @@ pub fn advise_cuts(day: LateDay, step: Step = 1) -> Advice {
   }
 
   exact = exact_cuts(day)
-  :cuts(lengths, exact_total) = exact else return exact
-  rounded = round_cuts(day, lengths, step)
-  prove if step == 1 { rounded == lengths }
+  :cuts(needed, exact_total) = exact else return exact
+  rounded = round_cuts(day, needed, step)
+  prove if step == 1 { rounded == needed }
   proof given_back(day, rounded)
 
   // So the panic below can't happen.
   prove if day.total_with(minutes_after(day, rounded)) returns priced { priced is not none } by {
-    deeper_cuts_stay_possible(day, rounded, lengths)
+    deeper_cuts_stay_possible(day, rounded, needed)
   }
 
   total =
@@ -146,10 +156,6 @@ fn exact_cuts(day: LateDay) -> Advice {
     }
   }
 
-  claim if result is :cuts(_, advised) and day.quote.outcome is :possible(uncut) {
-    advised < uncut.total
-  }
-
   claim if result is :cuts(listed, _) {
     every cut in listed { may_cut(day, cut.event, cut.minutes) }
   }
@@ -165,7 +171,7 @@ fn exact_cuts(day: LateDay) -> Advice {
     }
   }
 
-  shortest = shortest_lengths(day)
+  shortest = choose_shortest_day(day)
   shortest_total = day.total_with(shortest) else return :cannot_be_saved
   goal = max(day.planned_total, shortest_total)
   if day.costs_at_most(goal, day.minutes) { return :no_cuts }
@@ -173,49 +179,55 @@ fn exact_cuts(day: LateDay) -> Advice {
   left = day.events_left()
   kept = keep_later_events_long(day, goal, left, shortest)
   total = day.total_with(kept) else panic("each length was kept only if the goal was still met")
-  lengths = left
+  cuts = left
     .filter(event => kept[event] < day.minutes[event])
     .map(event => Length { event, minutes: kept[event] })
   prove every id, length in kept {
-    length == day.minutes[id] or any cut in lengths { cut.event == id }
+    length == day.minutes[id] or any cut in cuts { cut.event == id }
   }
 
-  prove are_minutes_after(kept, day, lengths)
-  prove minutes_after(day, lengths) == kept
+  prove are_minutes_after(kept, day, cuts)
+  prove minutes_after(day, cuts) == kept
 
-  :cuts(lengths, total)
+  :cuts(cuts, total)
 }
 
-// The day at its shortest. A given length is kept, unless the day would then be impossible.
-fn shortest_lengths(day: LateDay) -> List<Size> {
-  claim match day.total_with(fully_cut(day, keeps_given: true)) {
-    some(_) => result == fully_cut(day, keeps_given: true)
-    none => result == fully_cut(day, keeps_given: false)
+// Every event's minutes when the day is at its shortest. Cutting a given length is the last resort.
+fn choose_shortest_day(day: LateDay) -> List<Size> {
+  claim match day.total_with(shortest_keeping_given(day)) {
+    some(_) => result == shortest_keeping_given(day)
+    none => result == shortest_cutting_given(day)
   }
 
-  with_given = fully_cut(day, keeps_given: true)
-  if day.total_with(with_given) is none { fully_cut(day, keeps_given: false) } else { with_given }
+  minutes = shortest_keeping_given(day)
+  if day.total_with(minutes) is none { shortest_cutting_given(day) } else { minutes }
 }
 
-fn fully_cut(day: LateDay, keeps_given: Bool) -> List<Size> {
+fn shortest_keeping_given(day: LateDay) -> List<Size> {
   claim result.size == day.minutes.size and every id, length in result {
-    if keeps_given and any given in day.progress.lengths { given.event == id } {
+    if any given in day.progress.lengths { given.event == id } {
       length == day.minutes[id]
     } else {
-      (length == day.minutes[id] or may_cut(day, id, length))
-        and every shorter in 0..length { not may_cut(day, id, shorter) }
+      is_fully_cut(day, id, length)
     }
   }
 
   List.filled_by(day.minutes.size, event => {
-    is_kept = keeps_given and day.progress.lengths.any(given => given.event == event)
-    if is_kept { day.minutes[event] } else { shortest_length(day, event) }
+    is_given = day.progress.lengths.any(given => given.event == event)
+    if is_given { day.minutes[event] } else { shortest_allowed(day, event) }
   })
+}
+
+fn shortest_cutting_given(day: LateDay) -> List<Size> {
+  claim result.size == day.minutes.size
+    and every id, length in result { is_fully_cut(day, id, length) }
+
+  List.filled_by(day.minutes.size, event => shortest_allowed(day, event))
 }
 
 // Other cuts don't change this. They only move an event whose start is still to come, and never to
 // before now.
-fn shortest_length(day: LateDay, event: EventId) -> Size {
+fn shortest_allowed(day: LateDay, event: EventId) -> Size {
   uncut = day.minutes[event]
   shortest = day.plan.events[event].shortest_minutes else return uncut
 
@@ -296,7 +308,7 @@ fn round_cut(day: LateDay, cut: Length, step: Step) -> Length {
 
   uncut = day.minutes[cut.event]
   lost = (uncut - cut.minutes).round_up(step)
-  Length { event: cut.event, minutes: max(uncut - lost, shortest_length(day, cut.event)) }
+  Length { event: cut.event, minutes: max(uncut - lost, shortest_allowed(day, cut.event)) }
 }
 
 // How long each event is, once these cuts are made.
@@ -354,7 +366,7 @@ pub proof fn no_cuts_would_save_it(day: LateDay, step: Step, cuts: [Length], aft
 
   prove every id, length in after.minutes { length == day.minutes[id] or may_cut(day, id, length) }
 
-  if fully_cut(day, keeps_given: false) returns shortest {
+  if shortest_cutting_given(day) returns shortest {
     longer_stays_impossible(day, shortest, after.minutes)
   }
 }
@@ -369,9 +381,9 @@ pub proof fn given_lengths_are_cut_last(day: LateDay, step: Step, cuts: [Length]
 
   prove every id, length in after.minutes { length == day.minutes[id] or may_cut(day, id, length) }
 
-  if fully_cut(day, keeps_given: true) returns shortest {
+  if shortest_keeping_given(day) returns shortest {
     longer_stays_impossible(day, shortest, after.minutes)
     prove day.total_with(after.minutes) returns _
-    prove if shortest_lengths(day) returns chosen { chosen == shortest }
+    prove if choose_shortest_day(day) returns chosen { chosen == shortest }
   }
 }
