@@ -11,7 +11,7 @@ pub module
 part proofs/cuts
 
 import ./late {
-  LateDay, Length, Progress, ends_after_week, late_quote, replace_lengths, with_length,
+  LateDay, Length, Progress, ends_after_week, event_minutes, late_quote, with_length, with_lengths,
 }
 import ./timeline { EventId, is_schedule_with, none_starts_later, schedule_with }
 import ./units { Money, Span, Step }
@@ -318,9 +318,7 @@ fn minutes_after(day: LateDay, cuts: [Length]) -> List<Size> {
   claim never panics
   claim are_minutes_after(result, day, cuts)
 
-  var minutes = copy day.minutes
-  for cut in cuts { minutes[cut.event] = cut.minutes }
-  minutes
+  with_lengths(day.minutes, cuts)
 }
 
 // Cuts that are allowed change nothing that has already happened, even by moving other events.
@@ -342,12 +340,12 @@ pub proof fn cut_day_ends_within_week(day: LateDay, cuts: [Length], given: Progr
   require given.delays == day.progress.delays and given.lengths == day.progress.lengths + cuts
   require every cut in cuts { may_cut(day, cut.event, cut.minutes) }
 
-  claim if replace_lengths(day.plan, given.lengths) returns minutes
+  claim if event_minutes(day.plan, given.lengths) returns minutes
       and schedule_with(day.plan.events, minutes, given.delays) returns _ {
     not ends_after_week(day.plan, given)
   }
 
-  if replace_lengths(day.plan, given.lengths) returns minutes
+  if event_minutes(day.plan, given.lengths) returns minutes
       and schedule_with(day.plan.events, minutes, given.delays) returns times {
     prove every id, length in minutes { length <= day.minutes[id] }
     none_starts_later(

@@ -47,7 +47,7 @@ pub spec fn are_lengths_of(minutes: [Size], plan: Plan, lengths: [Length]) -> Bo
 }
 
 pub spec fn ends_after_week(plan: Plan, progress: Progress) -> Bool {
-  times = schedule_with(plan.events, replace_lengths(plan, progress.lengths), progress.delays)
+  times = schedule_with(plan.events, event_minutes(plan, progress.lengths), progress.delays)
   any time in times { time.end > 7 * 24 * 60 }
 }
 
@@ -65,7 +65,7 @@ pub fn LateDay.of(take plan: Plan, take progress: Progress) -> LateDay fails Pro
     succeeds and result.plan == old plan and result.progress == old progress
   }
 
-  minutes = replace_lengths(plan, progress.lengths)
+  minutes = event_minutes(plan, progress.lengths)
 
   // This comes before any pricing, since a longer day's bill could overflow.
   times = schedule_with(plan.events, minutes, progress.delays)
@@ -159,12 +159,17 @@ internal fn with_length(minutes: [Size], event: EventId, length: Size) -> List<S
   changed
 }
 
-internal fn replace_lengths(plan: Plan, lengths: [Length]) -> List<Size> {
-  claim are_lengths_of(result, plan, lengths)
-
-  var minutes: List<Size> = plan.events.map(event => event.minutes)
+// For one event, the last of the `lengths` counts.
+internal fn with_lengths(take minutes: List<Size>, lengths: [Length]) -> List<Size> {
   for length in lengths { minutes[length.event] = length.minutes }
   minutes
+}
+
+// How long each of a plan's events is, once these lengths are given.
+internal fn event_minutes(plan: Plan, lengths: [Length]) -> List<Size> {
+  claim are_lengths_of(result, plan, lengths)
+
+  with_lengths(plan.events.map(event => event.minutes), lengths)
 }
 
 // Works out the day with these delays, if its events last for these `minutes`.
