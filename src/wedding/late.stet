@@ -3,13 +3,11 @@
 
 pub module
 
-import ./billing { Invoice, invoice }
+import ./billing { invoice }
 import ./call_times { held_times, on_time_costs_as_planned }
 import ./outlook { Impossible }
 import ./plan { Booking, Plan, Problem }
-import ./quote {
-  Bill, Quote, are_the_breaches, event_times, find_breaches, keeps_every_curfew, quote,
-}
+import ./quote { Quote, are_the_breaches, event_times, keeps_every_curfew, outcome_at, quote }
 import ./timeline { Delay, EventId, is_schedule_with, none_starts_later, schedule_with }
 import ./units { Minutes, Money, Span, Time, minutes_per_week }
 
@@ -183,7 +181,7 @@ internal fn late_quote(plan: Plan, delays: [Delay], minutes: [Size]) -> Quote {
   // Each vendor has one invoice by the usual rules, for the time from their calls.
   claim if result.outcome is :possible(priced) {
     priced.invoices.size == plan.bookings.size and every at, booking in plan.bookings {
-      planned = booking.events.map(id => planned_times(plan)[id])
+      planned = planned_times(plan, booking)
       actual = booking.events.map(id => result.times[id])
       priced.invoices[at]
         == invoice(booking.contract, held_times(booking.contract, planned, actual))
@@ -197,26 +195,27 @@ internal fn late_quote(plan: Plan, delays: [Delay], minutes: [Size]) -> Quote {
   }
 
   times = schedule_with(plan.events, minutes, delays)
-  breaches = find_breaches(plan, times)
-  if not breaches.is_empty() { return Quote { times, outcome: :impossible(breaches) } }
+  outcome = outcome_at(
+    plan,
+    times,
+    billed_times: booking => times_from_calls(plan, booking, times),
+    prebooking_saving: _ => none,
+  )
 
-  planned = planned_times(plan)
-  invoices = plan.bookings.map(booking => late_invoice(booking, planned, times))
-  total = invoices.sum(each => each.total())
-  bill = Bill { invoices, prebooking_savings: List.filled(invoices.size, none), total }
-  Quote { times, outcome: :possible(bill) }
+  Quote { times, outcome }
 }
 
-fn planned_times(plan: Plan) -> List<Span> {
-  claim result == quote(plan, []).times
+fn times_from_calls(plan: Plan, booking: Booking, times: [Span]) -> List<Span> {
+  held_times(booking.contract, planned_times(plan, booking), event_times(booking, times))
+}
 
-  plan.events.map(event => Span {
-    start: event.earliest.minute,
-    end: event.earliest.minute + event.minutes,
+// When a vendor's events were meant to happen.
+fn planned_times(plan: Plan, booking: Booking) -> List<Span> {
+  claim result.size == booking.events.size
+    and every at, id in booking.events { result[at] == quote(plan, []).times[id] }
+
+  booking.events.map(id => {
+    start = plan.events[id].earliest.minute
+    Span { start, end: start + plan.events[id].minutes }
   })
-}
-
-fn late_invoice(booking: Booking, planned: [Span], times: [Span]) -> Invoice {
-  held = held_times(booking.contract, event_times(booking, planned), event_times(booking, times))
-  invoice(booking.contract, held)
 }

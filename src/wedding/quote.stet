@@ -96,28 +96,7 @@ pub fn quote(plan: Plan, delays: [Delay]) -> Quote {
 
   // A day has a price exactly when it keeps every hard curfew, whatever the budget.
   claim (result.outcome is :possible(_)) == keeps_every_curfew(plan, result.times)
-
-  // An impossible day lists every event and vendor that passes a hard curfew, and no other.
-  claim if result.outcome is :impossible(listed) {
-    every id, time in result.times {
-      is_in_time(time.end, plan.hard_curfew)
-        or any breach in listed { breach.is_of_event(plan, plan.events[id].name, time) }
-    }
-  }
-
-  claim if result.outcome is :impossible(listed) {
-    every booking in plan.bookings {
-      leaves_in_time(booking, result.times)
-        or any breach in listed { breach.is_of_vendor(booking, result.times) }
-    }
-  }
-
-  claim if result.outcome is :impossible(listed) {
-    every breach in listed {
-      (any id, time in result.times { breach.is_of_event(plan, plan.events[id].name, time) })
-        or any booking in plan.bookings { breach.is_of_vendor(booking, result.times) }
-    }
-  }
+  claim if result.outcome is :impossible(listed) { are_the_breaches(listed, plan, result.times) }
 
   // Each vendor has one invoice, for their own contract and the times of their own events. So the
   // rounding rule holds of the whole bill.
@@ -145,10 +124,14 @@ pub fn quote(plan: Plan, delays: [Delay]) -> Quote {
   }
 
   times = schedule(plan.events, delays)
-  breaches = find_breaches(plan, times)
-  if not breaches.is_empty() { return Quote { times, outcome: :impossible(breaches) } }
+  outcome = outcome_at(
+    plan,
+    times,
+    billed_times: booking => event_times(booking, times),
+    prebooking_saving: booking => prebooking.saving(booking.contract, event_times(booking, times)),
+  )
 
-  Quote { times, outcome: :possible(bill(plan.bookings, times)) }
+  Quote { times, outcome }
 }
 
 // No day gets a price if it runs past a hard curfew that the planner wrote.
@@ -168,19 +151,33 @@ pub proof fn priced_day_keeps_written_curfews(draft: Draft, delays: [Delay]) {
   }
 }
 
-fn bill(bookings: [Booking], times: [Span]) -> Bill {
-  invoices = bookings.map(booking => invoice(booking.contract, event_times(booking, times)))
-  prebooking_savings =
-    bookings.map(booking => prebooking.saving(booking.contract, event_times(booking, times)))
+// Prices a day whose events happen at `times`, unless it passes a hard curfew. A planned day and a
+// late one differ only in the times that a vendor is billed for, and in what prebooking would save.
+internal fn outcome_at(
+  plan: Plan,
+  times: [Span],
+  billed_times: fn(Booking) -> List<Span>,
+  prebooking_saving: fn(Booking) -> Money?,
+) -> Outcome {
+  proved require times.size == plan.events.size
+
+  breaches = find_breaches(plan, times)
+  if not breaches.is_empty() { return :impossible(breaches) }
+
+  invoices = plan.bookings.map(booking => invoice(booking.contract, billed_times(booking)))
+  prebooking_savings = plan.bookings.map(prebooking_saving)
   total = invoices.sum(each => each.total())
-  Bill { invoices, prebooking_savings, total }
+  :possible(Bill { invoices, prebooking_savings, total })
 }
 
 internal fn event_times(booking: Booking, times: [Span]) -> List<Span> {
+  // This only repeats the code, but the proof of `quote` needs it.
+  claim result == booking.events.map(id => times[id])
+
   booking.events.map(id => times[id])
 }
 
-internal fn find_breaches(plan: Plan, times: [Span]) -> List<Breach> {
+fn find_breaches(plan: Plan, times: [Span]) -> List<Breach> {
   proved require times.size == plan.events.size
 
   claim result.is_empty() == keeps_every_curfew(plan, times)
