@@ -107,7 +107,7 @@ fn slack(plan: Plan, options: SlackOptions) -> Answer {
 
   for id in chosen {
     found = outlook(plan, id, options.up_to) catch _ { panic("the day is possible as planned") }
-    text += "\n" + report.delays(plan, plan.events[id], found)
+    text += "\n" + report.outlook(plan, plan.events[id], found)
   }
 
   Answer { text, exit: :done }
@@ -139,7 +139,7 @@ fn late(take plan: Plan, options: LateOptions) -> Answer {
 
   text = report.late_day(day, time_to_spare(day, options.up_to, options.step))
     + "\n"
-    + report.cuts(day, advise_cuts(day, options.step))
+    + report.advice(day, advise_cuts(day, options.step))
   Answer { text, exit: exit_for(day.quote) }
 }
 

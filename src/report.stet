@@ -54,14 +54,18 @@ fn span_table(plan: Plan, bill: Bill) -> Text {
   var rows: List<List<Text>> = [["Vendor", "On the clock", "Overtime"]]
   for at, booking in plan.bookings {
     for shift in bill.invoices[at].shifts {
-      rows.push([booking.contract.vendor, "{shift.span}", overtime(booking.contract, shift)])
+      rows.push([
+        booking.contract.vendor,
+        "{shift.span}",
+        describe_overtime(booking.contract, shift),
+      ])
     }
   }
 
   unicode.format_table(rows, [])
 }
 
-fn overtime(contract: Contract, shift: Shift) -> Text {
+fn describe_overtime(contract: Contract, shift: Shift) -> Text {
   if shift.overtime_minutes == 0 { return "none" }
   "{shift.overtime_minutes} min, billed as {shift.overtime_blocks} x {contract.overtime.block_minutes}"
 }
@@ -109,19 +113,21 @@ fn describe_breach(breach: Breach) -> Text {
   "{action} at {breach.end}, past the hard curfew of {breach.curfew}"
 }
 
-pub fn delays(plan: Plan, event: Event, outlook: Outlook) -> Text {
-  free = free_minutes(outlook.free_slack, is_at_least: outlook.free_slack == outlook.up_to)
+pub fn outlook(plan: Plan, event: Event, outlook: Outlook) -> Text {
+  free = describe_minutes(outlook.free_slack, is_at_least: outlook.free_slack == outlook.up_to)
   var text = line("{event.name} at {event.earliest}: {free} of free slack")
   text += jump_table(plan, outlook)
   for at, booking in plan.bookings {
-    for window in outlook.prebooking[at] { text += advice(booking.contract.vendor, window) }
+    for window in outlook.prebooking[at] {
+      text += describe_prebooking(booking.contract.vendor, window)
+    }
   }
 
   text
 }
 
 // There may be more than the most that was tried.
-fn free_minutes(minutes: Int, is_at_least: Bool) -> Text {
+fn describe_minutes(minutes: Int, is_at_least: Bool) -> Text {
   if is_at_least { "at least {minutes} min" } else { "{minutes} min" }
 }
 
@@ -151,7 +157,7 @@ fn describe_change(change: Change) -> Text {
   "{change.vendor} {heading(change.charge).lower_ascii()} {sign}{money(change.amount)}"
 }
 
-fn advice(vendor: Str, window: Window) -> Text {
+fn describe_prebooking(vendor: Str, window: Window) -> Text {
   until = if window.last_delay > window.first_delay { " to +{window.last_delay}" } else { "" }
   line(
     "  Prebooking another hour of {vendor} saves {money(window.saving)} at +{window.first_delay}{until} min"
@@ -165,15 +171,14 @@ pub fn late_day(late: LateDay, spare: [Spare]) -> Text {
   }
 
   for free in spare {
-    text += line(
-      "{late.plan.events[free.event].name}: {free_minutes(free.minutes, free.is_at_least)} to spare"
-    )
+    minutes = describe_minutes(free.minutes, free.is_at_least)
+    text += line("{late.plan.events[free.event].name}: {minutes} to spare")
   }
 
   text
 }
 
-pub fn cuts(late: LateDay, advised: Advice) -> Text {
+pub fn advice(late: LateDay, advised: Advice) -> Text {
   match advised {
     :no_cuts => line("No cuts are advised")
     :cannot_be_saved => line("No cuts can make the day possible")
