@@ -40,9 +40,10 @@
 - `late` refuses bad input, including a day that ends beyond the week, before it looks at any hard curfew.
 - No `--length` saves a plan that's impossible as written.
 
-### Input
+### Input and output
 - If `--event`, `--up-to`, `--now` or `--step` is given twice, the last one counts.
 - The clock has no daylight saving change. Money is in one currency, with two decimal places.
 - Names are matched exactly, and sorted by their bytes, so `Z` comes before `a`.
+- In a timeline and in `slack`, events that start together are listed as they were written, except that an event is brought forward if an earlier one waits for it. Cuts are in the order of the times to spare.
 - A plan is refused for an unknown field, two late-night rates with one start, or a late-night price below the usual one.
 - So that a bill can't overflow, a length or a delay is at most a week, a price is at most 1,000,000,000, and a contract has at most 1,000 curfew fees.

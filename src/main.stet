@@ -113,11 +113,10 @@ fn slack(plan: Plan, options: SlackOptions) -> Answer {
   Answer { text, exit: :done }
 }
 
-// Returns the named event, or else all of them in order of time.
+// Returns the named event, or else all of them, by planned start and then in the plan's order.
 fn chosen_events(plan: Plan, name: Text?) -> List<EventId> {
   if name is some(wanted) { return [find_event(plan, wanted)] }
-  ids: List<EventId> = List.filled_by(plan.events.size, id => id)
-  ids.sorted_by(id => plan.events[id].earliest.minute)
+  plan.events_by(id => plan.events[id].earliest.minute)
 }
 
 fn late(take plan: Plan, options: LateOptions) -> Answer {

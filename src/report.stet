@@ -36,9 +36,10 @@ pub fn day(plan: Plan, quote: Quote) -> Text {
   event_table(plan, quote.times) + "\n" + sections.join("\n")
 }
 
+// The events are listed as they happen, and in the plan's order if they start together.
 fn event_table(plan: Plan, times: [Span]) -> Text {
   var rows: List<List<Text>> = [["Event", "Time"]]
-  for id in List.filled_by(times.size, id => id).sorted_by(id => times[id].start) {
+  for id in plan.events_by(id => times[id].start) {
     moved = times[id].start - plan.events[id].earliest.minute
     rows.push([
       plan.events[id].name,

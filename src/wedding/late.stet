@@ -126,10 +126,9 @@ pub fn LateDay.events_left(self) -> List<EventId> {
     result.has(id) == if @progress.now is some(now) { time.end > now.minute } else { true }
   }
 
-  ids: List<EventId> = List.filled_by(@plan.events.size, id => id)
-  ids
+  @plan
+    .events_by(id => (@plan.events[id].earliest.minute, @plan.events[id].name[..]))
     .filter(id => not @is_over(id))
-    .sorted_by(id => (@plan.events[id].earliest.minute, @plan.events[id].name[..]))
 }
 
 // The total if the events lasted for these `minutes`, or none if the day would be impossible.

@@ -233,6 +233,14 @@ pub fn Plan.find_event(self, name: Str) -> EventId? {
   @events.find_where(event => event.name == name)
 }
 
+// Lists every event, in order of `key`. Those that tie stay in the plan's own order, which is the
+// draft's, except that an event is brought forward if an earlier one waits for it.
+pub fn Plan.events_by<K: Ordered>(self, key: fn(EventId) -> K) -> List<EventId> {
+  var ids: List<EventId> = List.filled_by(@events.size, id => id)
+  ids.sort_by(key)
+  ids
+}
+
 pub fn Plan.is_over_budget(self, total: Money) -> Bool {
   @budget is some(budget) and total > budget
 }
