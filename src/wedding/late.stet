@@ -46,7 +46,7 @@ pub spec fn are_lengths_of(minutes: [Size], plan: Plan, lengths: [Length]) -> Bo
 
 pub spec fn ends_after_week(plan: Plan, progress: Progress) -> Bool {
   times = schedule_with(plan.events, event_minutes(plan, progress.lengths), progress.delays)
-  any time in times { time.end > 7 * 24 * 60 }
+  any time in times { time.end > minutes_per_week }
 }
 
 // Fails with `:too_late` if the day would end beyond a plan's limit of a week, or else with

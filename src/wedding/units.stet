@@ -11,6 +11,9 @@ pub type Minutes = Int where 0 <= it <= minutes_per_week
 pub type PositiveMinutes = Int where 1 <= it <= minutes_per_week
 pub type Price = Money where 0 <= it <= 1_000_000_000
 
+// Other claims name the week by this constant, so a slip in it would change them with the code.
+claim minutes_per_week == 7 * 24 * 60
+
 pub type Money = Decimal(2)
 
 // A late day's advice is rounded to a multiple of this many minutes.

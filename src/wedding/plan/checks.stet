@@ -23,6 +23,7 @@ pub spec fn Draft.can_book(self, contract: Contract) -> Bool {
 }
 
 // Whether its names are distinct and known, its lengths agree, and nothing needed is left out.
+// The limit is written out, so that a slip in `max_contracts` fails the proof.
 pub spec fn Draft.is_well_formed(self) -> Bool {
   @events.all(event => @can_start(event) and event.has_lengths_in_order())
     and @contracts.all(contract => @can_book(contract))

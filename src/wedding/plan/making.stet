@@ -42,12 +42,12 @@ pub fn Plan.of(draft: Draft) -> Plan fails Problem {
 
   // A plan ends within a week, and an event is only called too late if no timing could fit it in.
   claim if succeeds {
-    every event in result.events { event.earliest.minute + event.minutes <= 7 * 24 * 60 }
+    every event in result.events { event.earliest.minute + event.minutes <= minutes_per_week }
   }
 
   claim if fails :too_late(name) {
     every ends: Map<Text, Int> {
-      if draft.could_end_at(ends) { ends.get(name) is some(end) and end > 7 * 24 * 60 }
+      if draft.could_end_at(ends) { ends.get(name) is some(end) and end > minutes_per_week }
     }
   }
 
