@@ -5,7 +5,8 @@ import server/scenarios { run_command }
 import ../main { with_command }
 import ./answers { cannot_be_saved, cuts, expect_advice, no_cuts, rows, spare_heading }
 import ../wedding/late_model { Story, random_story }
-import ../wedding/model { model_day, random_delays, random_draft }
+import ../wedding/model { model_day }
+import ../wedding/random_weddings { random_delays, random_draft }
 import ../wedding/units { Step, Time }
 
 with scenarios

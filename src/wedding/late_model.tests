@@ -1,13 +1,14 @@
 // Compares a late day with the slow model in model.tests, on random weddings.
 
 import random
+import ./against_model { by_name, expect_same_day, id_of }
 import ./contract { Contract, LateRate, Overtime }
 import ./cuts { advise_cuts }
 import ./late { LateDay, Length, Progress }
-import ./model { Day, by_name, day_of, duties_of, expect_same_day, id_of, is_on_clock }
-import ./model { model_day, random_delays, random_draft, settle }
+import ./model { Day, day_of, duties_of, is_on_clock, model_day, settle }
 import ./outlook { Impossible }
 import ./plan { Draft, DraftEvent, Plan, Problem }
+import ./random_weddings { random_delays, random_draft }
 import ./spare { time_to_spare }
 import ./timeline { Delay }
 import ./units { Money, Step, Time }
