@@ -4,8 +4,9 @@ import json
 import server/scenarios { run_command }
 import ../main { with_command }
 import ./answers { cannot_be_saved, cuts, expect_advice, no_cuts, rows, spare_heading }
-import ../wedding/late_model { Story, random_story }
+import ../wedding/late_model { Story }
 import ../wedding/model { model_day }
+import ../wedding/random_stories { random_story }
 import ../wedding/random_weddings { random_delays, random_draft }
 import ../wedding/units { Step, Time }
 

@@ -1,22 +1,15 @@
-// Compares a late day with the slow model in model.tests, on random weddings.
+// A slow model of a late day, built on the one in model.tests. against_late_model.tests compares it
+// with the library.
 
-import random
-import ./against_model { by_name, expect_same_day, id_of }
-import ./contract { Contract, LateRate, Overtime }
-import ./cuts { advise_cuts }
-import ./late { LateDay, Length, Progress }
+import ./contract { Contract }
 import ./model { Day, day_of, duties_of, is_on_clock, model_day, settle }
-import ./outlook { Impossible }
-import ./plan { Draft, DraftEvent, Plan, Problem }
-import ./random_weddings { random_delays, random_draft }
-import ./spare { time_to_spare }
-import ./timeline { Delay }
-import ./units { Money, Step, Time }
+import ./plan { Draft }
+import ./units { Money }
 
 // A wedding and what has happened to it. Each delay or length is an event's name and some minutes.
 pub data Story { draft: Draft, delays: List<(Text, Int)>, lengths: List<(Text, Int)>, now: Int? }
 
-fn Story.times(self) -> Map<Text, (Int, Int)> {
+pub fn Story.times(self) -> Map<Text, (Int, Int)> {
   planned = settle(@draft, [])
   held = @delays.map(((name, minutes)) => (name, planned[name].0 + minutes))
   settle(@draft, planned.map((name, time) => (name, time.0)) + held, @lengths)
@@ -146,181 +139,4 @@ fn Story.kept_long(self, names: [Text], goal: Money) -> Story {
 // Whether `late` gives more than a refusal, or the answer of `slack`.
 pub fn Story.has_late_day(self) -> Bool {
   not @is_too_late() and model_day(@draft, []).total() is not none
-}
-
-// An event may be given two lengths.
-pub fn random_story(seed: u64) -> Story {
-  var draft = random_draft(seed), rng = random.new(seed +% 1)
-  for edit event in draft.events {
-    if rng.below(5) > 0 { event.shortest_minutes = rng.below(event.minutes + 1) }
-  }
-
-  lengths = List.filled_by(
-    rng.below(3),
-    _ => (draft.events[rng.below(draft.events.size)].name, rng.below(90)),
-  )
-
-  now = if rng.below(3) == 0 { none } else { some(1200 + 5 * rng.below(50)) }
-  Story { draft, delays: random_delays(seed, draft), lengths, now }
-}
-
-// A run of short events, with a late-night rate, release gaps and blocks on the same scale. So a
-// shorter day is far likelier to cost more than in a `random_story`.
-fn crowded_story(seed: u64) -> Story {
-  var rng = random.new(seed), events = List<DraftEvent>()
-  start = 23 * 60
-  var end = start
-  for number in 0..3 + rng.below(3) {
-    minutes = 4 + rng.below(7)
-    at = Time { minute: end + rng.below(8) }
-    events.push(DraftEvent { name: "e{number}", at, minutes, shortest_minutes: rng.below(minutes) })
-    end = at.minute + minutes
-  }
-
-  names: List<Text> = events.map(event => event.name)
-  late = names[rng.below(names.size)]
-  shuttle = Contract {
-    vendor: "shuttle",
-    events: names,
-    base_price: 0,
-    included_minutes: rng.below(20),
-    release_gap_minutes: 1 + rng.below(6),
-    overtime: Overtime {
-      block_minutes: 5 + rng.below(16),
-      block_price: 100,
-      late_night: [
-        LateRate { from: Time { minute: start + rng.below(end - start) }, block_price: 300 },
-      ],
-    },
-  }
-
-  band = Contract {
-    vendor: "band",
-    events: [late],
-    base_price: 0,
-    included_minutes: 10,
-    overtime: Overtime { block_minutes: 30, block_price: 500 },
-  }
-
-  Story {
-    draft: Draft { events, contracts: [shuttle, band], hard_curfew: Time { minute: end + 3 } },
-    delays: [(late, 1 + rng.below(8))],
-    lengths: List.filled_by(rng.below(2), _ => (names[names.size - 1], rng.below(20))),
-    now: start + rng.below(10),
-  }
-}
-
-// The library's answer to the same story.
-fn Story.late_day(self) -> LateDay {
-  plan = Plan.of(@draft)
-  LateDay.of(plan, Progress {
-    delays: @delays.map(((name, minutes)) => Delay { event: id_of(plan, name), minutes }),
-    lengths: @lengths.map(((name, minutes)) => Length { event: id_of(plan, name), minutes }),
-    now: @now.map(minute => Time { minute }),
-  })
-}
-
-fn expect_models_day(story: Story) {
-  planned = model_day(story.draft, [])
-  if story.is_too_late() {
-    expect story.late_day() fails Problem.too_late(name) and story.times()[name].1 > 7 * 24 * 60
-  } else if planned.total() is none {
-    expect story.late_day() fails Impossible { breaches }
-      and by_name(breaches) == by_name(planned.breaches)
-  } else {
-    day = story.late_day()
-    expect planned.total() == day.planned_total
-    expect_same_day(day.plan, day.quote, story.day())
-  }
-}
-
-test "a late day has the model's times, and its invoices or its breaches" (seed: u64) {
-  expect_models_day(random_story(seed))
-}
-
-test "any terms that a contract can hold give the model's late day" (seed: u64, terms: Contract) {
-  set_time_limit(120s)
-  var story = random_story(seed)
-  story.draft.contracts = [Contract { ..terms, events: story.draft.contracts[0].events }]
-  expect_models_day(story)
-}
-
-test "with no delay or length, a late day is the day that was planned" (seed: u64) {
-  story = Story { ..random_story(seed), delays: [], lengths: [] }
-  planned = model_day(story.draft, [])
-  if planned.total() is none { return }
-  day = story.late_day()
-  expect_same_day(day.plan, day.quote, planned)
-}
-
-test "time to spare matches the model" (seed: u64, step: Step) {
-  set_time_limit(120s)
-  story = random_story(seed)
-  if not story.has_late_day() { return }
-  day = story.late_day()
-  for tried in [1, step] {
-    expect time_to_spare(day, 60, tried)
-        .map(spare => (day.plan.events[spare.event].name, Int(spare.minutes), spare.is_at_least))
-      == story.time_to_spare(60, tried)
-  }
-}
-
-// Few random stories call for cuts, so each test tries several.
-fn late_stories(seed: u64) -> List<Story> {
-  stories = List.filled_by(8, at => random_story(seed +% u64(2 * at)))
-    + List.filled_by(8, at => crowded_story(seed +% u64(at)))
-  stories.filter(story => story.has_late_day())
-}
-
-fn expect_models_cuts(story: Story, step: Step) {
-  day = story.late_day()
-  match advise_cuts(day, step) {
-    :cannot_be_saved => expect story.cuts(step) is none
-    :no_cuts => expect story.cuts(step) is some((cuts, _)) and cuts.is_empty()
-    :cuts(lengths, total) => {
-      named = lengths.map(cut => (day.plan.events[cut.event].name, Int(cut.minutes)))
-      expect not named.is_empty() and story.cuts(step) == (named, total)
-    }
-  }
-}
-
-test "the cuts match the model" (seed: u64) {
-  set_time_limit(120s)
-  for story in late_stories(seed) { expect_models_cuts(story, 1) }
-}
-
-test "rounded cuts match the model" (seed: u64, step: Step) {
-  set_time_limit(120s)
-  for story in late_stories(seed) { expect_models_cuts(story, step) }
-}
-
-// Even among crowded stories, few need a second pass or are left unrounded. These include both.
-test "the cuts match the model on 1,000 crowded days" {
-  set_time_limit(120s)
-  for seed in 0..1000 {
-    story = crowded_story(u64(seed))
-    expect_models_cuts(story, 1)
-    expect_models_cuts(story, 4)
-  }
-}
-
-test "the advised lengths, given back, make the advised total and leave the past alone" (
-  seed: u64,
-  drawn: Step,
-) {
-  step: Step = each(1, drawn)
-  for story in late_stories(seed) {
-    day = story.late_day()
-    :cuts(lengths, total) = advise_cuts(day, step) else continue
-    after =
-      LateDay.of(day.plan, Progress { ..day.progress, lengths: day.progress.lengths + lengths })
-    expect after.quote.outcome is :possible(bill) and bill.total == total
-    if day.quote.outcome is :possible(uncut) { expect total < uncut.total }
-
-    now = story.now else continue
-    for id, was in day.quote.times {
-      time = after.quote.times[id]
-      expect min(time.start, now) == min(was.start, now) and min(time.end, now) == min(was.end, now)
-    }
-  }
 }
