@@ -4,20 +4,27 @@ import json
 import server/scenarios { run_command }
 import ../main { with_command }
 import ./answers { cannot_be_saved, cuts, expect_advice, no_cuts, rows, spare_heading }
-import ../wedding/late_model { Story }
-import ../wedding/model { model_day }
+import ../wedding/late_model { NamedSpare, Story }
+import ../wedding/model { NamedDelay, model_day }
 import ../wedding/random_stories { random_story }
 import ../wedding/random_weddings { random_delays, random_draft }
 import ../wedding/units { Step, Time }
 
 with scenarios
 
+fn delay_options(delays: [NamedDelay]) -> Text {
+  delays.map(delay => " --delay {delay.event}={delay.minutes}").join("")
+}
+
 fn late_command(story: Story) -> Text {
-  var command = "late - --up-to 30"
-  for (name, minutes) in story.delays { command += " --delay {name}={minutes}" }
-  for (name, minutes) in story.lengths { command += " --length {name}={minutes}" }
+  var command = "late - --up-to 30" + delay_options(story.delays)
+  for given in story.lengths { command += " --length {given.event}={given.minutes}" }
   if story.now is some(minute) { command += " --now {Time { minute }}" }
   command
+}
+
+fn spare_row(spare: NamedSpare) -> Text {
+  "{spare.event}: {if spare.is_at_least { "at least " } else { "" }}{spare.minutes} min to spare"
 }
 
 // The first number in a line of advice.
@@ -30,7 +37,7 @@ fn wording(line: Str) -> Text { line.words().filter(word => word.to_int() is non
 test "bill prints the model's total, or no price if the model passes a hard curfew" (seed: u64) {
   draft = random_draft(seed)
   delays = random_delays(seed, draft)
-  command = "bill -" + delays.map(((name, minutes)) => " --delay {name}={minutes}").join("")
+  command = "bill -" + delay_options(delays)
   with_command(() => {
     answer = run_command(command, input: json.encode(draft))
     if model_day(draft, delays).total() is some(total) {
@@ -53,17 +60,18 @@ test "slack prints the model's free slack for every event" (seed: u64) {
     }
 
     expect answer.exit_code == 0
-    for name, (start, _) in model_day(draft, []).times {
+    for name, time in model_day(draft, []).times {
       var free = 0
       while free < 120
-          and model_day(draft, [(name, free + 1)]).total() is some(total)
+          and model_day(draft, [NamedDelay { event: name, minutes: free + 1 }]).total()
+            is some(total)
           and total <= planned {
         free += 1
       }
 
       minutes = if free == 120 { "at least 120" } else { "{free}" }
       expect answer.stdout.contains(
-        "\n{name} at {Time { minute: start }}: {minutes} min of free slack\n"
+        "\n{name} at {Time { minute: time.start }}: {minutes} min of free slack\n"
       )
     }
   })
@@ -90,25 +98,21 @@ test "late prints the model's total, time to spare and cuts" (seed: u64, drawn: 
     }
 
     expect rows(answer).filter(row => row.ends_with("to spare"))
-      == story.time_to_spare(30, step).map(
-        ((
-          name,
-          free,
-          is_at_least,
-        )) => "{name}: {if is_at_least { "at least " } else { "" }}{free} min to spare"
-      )
+      == story.time_to_spare(30, step).map(spare_row)
 
-    (lengths, total) = story.cuts(step) else {
+    advised = story.cuts(step) else {
       expect_advice(answer, cannot_be_saved)
       return
     }
 
-    listed = lengths.map(((name, to)) => "{name} by {story.length_of(name) - to} min, to {to}")
+    listed = advised.lengths.map(
+      cut => "{cut.event} by {story.length_of(cut.event) - cut.minutes} min, to {cut.minutes}"
+    )
     expect rows(answer).count(row => row.starts_with("Cut ")) == listed.size
     if listed.is_empty() {
       expect_advice(answer, no_cuts)
     } else {
-      expect_advice(answer, cuts(listed, total.text().with_commas()))
+      expect_advice(answer, cuts(listed, advised.total.text().with_commas()))
     }
   })
 }

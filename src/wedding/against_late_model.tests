@@ -1,11 +1,11 @@
 // Compares late days with the slow model in late_model.tests, on random weddings.
 
-import ./against_model { by_name, expect_same_day, id_of }
+import ./against_model { by_name, delays_by_id, expect_same_day, id_of }
 import ./contract { Contract }
 import ./cuts { advise_cuts }
 import ./late { LateDay, Length, Progress }
-import ./late_model { Story }
-import ./model { model_day }
+import ./late_model { Cuts, NamedSpare, Story }
+import ./model { NamedLength, model_day }
 import ./outlook { Impossible }
 import ./plan { Plan, Problem }
 import ./random_stories { crowded_story, random_story }
@@ -17,8 +17,11 @@ import ./units { Step, Time }
 fn Story.late_day(self) -> LateDay {
   plan = Plan.of(@draft)
   LateDay.of(plan, Progress {
-    delays: @delays.map(((name, minutes)) => Delay { event: id_of(plan, name), minutes }),
-    lengths: @lengths.map(((name, minutes)) => Length { event: id_of(plan, name), minutes }),
+    delays: delays_by_id(plan, @delays),
+    lengths: @lengths.map(given => Length {
+      event: id_of(plan, given.event),
+      minutes: given.minutes,
+    }),
     now: @now.map(minute => Time { minute }),
   })
 }
@@ -26,7 +29,7 @@ fn Story.late_day(self) -> LateDay {
 fn expect_models_day(story: Story) {
   planned = model_day(story.draft, [])
   if story.is_too_late() {
-    expect story.late_day() fails Problem.too_late(name) and story.times()[name].1 > 7 * 24 * 60
+    expect story.late_day() fails Problem.too_late(name) and story.times()[name].end > 7 * 24 * 60
   } else if planned.total() is none {
     expect story.late_day() fails Impossible { breaches }
       and by_name(breaches) == by_name(planned.breaches)
@@ -62,9 +65,13 @@ test "time to spare matches the model" (seed: u64, step: Step) {
   if not story.has_late_day() { return }
   day = story.late_day()
   for tried in [1, step] {
-    expect time_to_spare(day, 60, tried)
-        .map(spare => (day.plan.events[spare.event].name, Int(spare.minutes), spare.is_at_least))
-      == story.time_to_spare(60, tried)
+    found = time_to_spare(day, 60, tried).map(spare => NamedSpare {
+      event: day.plan.events[spare.event].name,
+      minutes: spare.minutes,
+      is_at_least: spare.is_at_least,
+    })
+
+    expect found == story.time_to_spare(60, tried)
   }
 }
 
@@ -79,10 +86,14 @@ fn expect_models_cuts(story: Story, step: Step) {
   day = story.late_day()
   match advise_cuts(day, step) {
     :cannot_be_saved => expect story.cuts(step) is none
-    :no_cuts => expect story.cuts(step) is some((cuts, _)) and cuts.is_empty()
+    :no_cuts => expect story.cuts(step) is some(cuts) and cuts.lengths.is_empty()
     :cuts(lengths, total) => {
-      named = lengths.map(cut => (day.plan.events[cut.event].name, Int(cut.minutes)))
-      expect not named.is_empty() and story.cuts(step) == (named, total)
+      named = lengths.map(cut => NamedLength {
+        event: day.plan.events[cut.event].name,
+        minutes: cut.minutes,
+      })
+
+      expect not named.is_empty() and story.cuts(step) == Cuts { lengths: named, total }
     }
   }
 }

@@ -3,7 +3,7 @@
 import random
 import ./billing { Invoice, invoice }
 import ./contract { Contract }
-import ./model { Day, causes, is_in_night, model_day, prebooked, settle }
+import ./model { Day, NamedDelay, causes, is_in_night, model_day, prebooked, settle }
 import ./outlook { Jump, bill_after, outlook }
 import ./plan { Draft, DraftEvent, Plan }
 import ./quote { Breach, Quote, quote }
@@ -18,16 +18,20 @@ pub fn id_of(plan: Plan, name: Str) -> Size {
   plan.find_event(name) else panic("a plan has all of its draft's events")
 }
 
-fn expect_models_quote(draft: Draft, delays: [(Text, Int)]) {
+pub fn delays_by_id(plan: Plan, delays: [NamedDelay]) -> List<Delay> {
+  delays.map(delay => Delay { event: id_of(plan, delay.event), minutes: delay.minutes })
+}
+
+fn expect_models_quote(draft: Draft, delays: [NamedDelay]) {
   plan = Plan.of(draft)
-  found = quote(plan, delays.map(((name, minutes)) => Delay { event: id_of(plan, name), minutes }))
+  found = quote(plan, delays_by_id(plan, delays))
   expect_same_day(plan, found, model_day(draft, delays))
 }
 
 pub fn expect_same_day(plan: Plan, found: Quote, expected: Day) {
   expect found.times.size == expected.times.size
-  for name, (start, end) in expected.times {
-    expect found.times[id_of(plan, name)] == Span { start, end }
+  for name, period in expected.times {
+    expect found.times[id_of(plan, name)] == Span { start: period.start, end: period.end }
   }
 
   match found.outcome {
@@ -70,8 +74,8 @@ test "any length, start and gap is priced as in the model, unless it ends after 
 
   week = 7 * 24 * 60
   planned = settle(draft, [])
-  if planned.any((_, time) => time.1 > week) {
-    expect Plan.of(draft) fails :too_late(name) and planned[name].1 > week
+  if planned.any((_, period) => period.end > week) {
+    expect Plan.of(draft) fails :too_late(name) and planned[name].end > week
   } else {
     expect_models_quote(draft, random_delays(seed, draft))
   }
@@ -112,7 +116,9 @@ fn random_case(seed: u64, up_to: Int) -> Case {
     plan,
     name,
     event: id_of(plan, name),
-    days: List.filled_by(up_to + 1, delay => model_day(draft, [(name, delay)])),
+    days: List.filled_by(up_to + 1, minutes => model_day(draft, [
+      NamedDelay { event: name, minutes },
+    ])),
   }
 }
 
@@ -161,9 +167,10 @@ test "prebooking is advised just where a rewritten contract would cost less" (se
   for at, windows in advice {
     rewritten = prebooked(case.draft, at)
     for delay, as_booked in case.days {
+      delayed = NamedDelay { event: case.name, minutes: delay }
       var expected = List<Money>()
       if as_booked.total() is some(usual)
-          and model_day(rewritten, [(case.name, delay)]).total() is some(other)
+          and model_day(rewritten, [delayed]).total() is some(other)
           and other < usual {
         expected.push(usual - other)
       }

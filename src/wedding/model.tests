@@ -8,45 +8,62 @@ import ./plan { Draft }
 import ./quote { Breach }
 import ./units { Money, Span, Time }
 
-// Pushes events later until nothing moves, and returns each one's start and end. `held` has names,
-// each with a time before which that event can't start. `lengths` replace the draft's.
-pub fn settle(
-  draft: Draft,
-  held: [(Text, Int)],
-  lengths: [(Text, Int)] = [],
-) -> Map<Text, (Int, Int)> {
-  var times = Map.of(draft.events, event => (event.name, (0, 0)))
+// Times are in minutes from the midnight that begins the wedding day.
+pub data Period { start: Int, end: Int }
+
+pub fn Period.minutes(self) -> Int { @end - @start }
+
+// The model knows an event by its name, where the library has an id.
+pub data NamedDelay { event: Text, minutes: Int }
+pub data NamedLength { event: Text, minutes: Int }
+
+// Keeps an event from starting before a time.
+pub data Hold { event: Text, until: Int }
+
+// Pushes events later until nothing moves, and returns when each happens. `lengths` replace the
+// draft's.
+pub fn settle(draft: Draft, holds: [Hold], lengths: [NamedLength] = []) -> Map<Text, Period> {
+  var times = Map.of(draft.events, event => (event.name, Period { start: 0, end: 0 }))
   for _ in draft.events {
     for event in draft.events {
       var start = event.at?.minute else 0
-      for (name, until) in held {
-        if event.name == name { start = max(start, until) }
+      for hold in holds {
+        if hold.event == event.name { start = max(start, hold.until) }
       }
 
-      for link in event.after { start = max(start, times[link.event].1 + link.gap_minutes) }
-      given = lengths.last_where(((name, _)) => name == event.name)
-      times[event.name] = (start, start + (given.map(pair => pair.1) else event.minutes))
+      for link in event.after { start = max(start, times[link.event].end + link.gap_minutes) }
+      given = lengths.last_where(length => length.event == event.name)
+      times[event.name] = Period { start, end: start + (given?.minutes else event.minutes) }
     }
   }
 
   times
 }
 
-pub fn is_on_clock(contract: Contract, duties: [(Int, Int)], minute: Int) -> Bool {
-  if duties.any(((start, end)) => start <= minute < end) { return true }
-  idle_from = duties.map(duty => duty.1).filter(end => end <= minute).max() else return false
-  idle_until = duties.map(duty => duty.0).filter(start => start > minute).min() else return false
-  not (contract.release_gap_minutes is some(gap) and idle_until - idle_from >= gap)
+// Each delay is counted from its event's planned start.
+pub fn holds_for(delays: [NamedDelay], planned: Map<Text, Period>) -> List<Hold> {
+  delays.map(delay => Hold {
+    event: delay.event,
+    until: planned[delay.event].start + delay.minutes,
+  })
 }
 
-pub fn duties_of(contract: Contract, times: Map<Text, (Int, Int)>) -> List<(Int, Int)> {
-  contract.events.map(
-    name => (times[name].0 - contract.setup_minutes, times[name].1 + contract.teardown_minutes)
-  )
+pub fn is_on_clock(contract: Contract, duties: [Period], minute: Int) -> Bool {
+  if duties.any(duty => duty.start <= minute < duty.end) { return true }
+  idle_from = duties.map(duty => duty.end).filter(end => end <= minute).max() else return false
+  idle_to = duties.map(duty => duty.start).filter(start => start > minute).min() else return false
+  not (contract.release_gap_minutes is some(gap) and idle_to - idle_from >= gap)
 }
 
-fn leaves_at(duties: [(Int, Int)]) -> Int {
-  duties.map(duty => duty.1).max() else panic("a contract has an event")
+pub fn duties_of(contract: Contract, times: Map<Text, Period>) -> List<Period> {
+  contract.events.map(name => Period {
+    start: times[name].start - contract.setup_minutes,
+    end: times[name].end + contract.teardown_minutes,
+  })
+}
+
+fn leaves_at(duties: [Period]) -> Int {
+  duties.map(duty => duty.end).max() else panic("a contract has an event")
 }
 
 // Whether `time` has come by this minute, and there's been no 06:00 since.
@@ -55,7 +72,7 @@ pub fn is_in_night(time: Time, minute: Int) -> Bool {
   latest_dawn <= time.minute <= minute
 }
 
-fn owes(fee: CurfewFee, shifts: [Shift], duties: [(Int, Int)]) -> Bool {
+fn owes(fee: CurfewFee, shifts: [Shift], duties: [Period]) -> Bool {
   for shift in shifts {
     for minute in shift.span.start..shift.span.end {
       if is_in_night(fee.after, minute) { return true }
@@ -63,12 +80,12 @@ fn owes(fee: CurfewFee, shifts: [Shift], duties: [(Int, Int)]) -> Bool {
   }
 
   // A duty of no minutes counts too.
-  duties.any(((start, _)) => start > fee.after.minute and is_in_night(fee.after, start))
+  duties.any(duty => duty.start > fee.after.minute and is_in_night(fee.after, duty.start))
 }
 
 // A span of no minutes has no shift here.
-fn cost(contract: Contract, duties: [(Int, Int)]) -> Invoice {
-  arrives = duties.map(duty => duty.0).min() else panic("a contract has an event")
+fn cost(contract: Contract, duties: [Period]) -> Invoice {
+  arrives = duties.map(duty => duty.start).min() else panic("a contract has an event")
   leaves = leaves_at(duties)
   var owed = Invoice {
     shifts: [],
@@ -128,24 +145,22 @@ fn block_price(overtime: Overtime, minute: Int) -> Money {
 }
 
 // The invoices are worked out even if the day is impossible.
-pub data Day { times: Map<Text, (Int, Int)>, invoices: List<Invoice>, breaches: List<Breach> }
+pub data Day { times: Map<Text, Period>, invoices: List<Invoice>, breaches: List<Breach> }
 
-// Each delay is an event's name and some minutes.
-pub fn model_day(draft: Draft, delays: [(Text, Int)]) -> Day {
-  planned = settle(draft, [])
-  times = settle(draft, delays.map(((name, minutes)) => (name, planned[name].0 + minutes)))
+pub fn model_day(draft: Draft, delays: [NamedDelay]) -> Day {
+  times = settle(draft, holds_for(delays, planned: settle(draft, [])))
   day_of(draft, times, contract => duties_of(contract, times))
 }
 
 pub fn day_of(
   draft: Draft,
-  times: Map<Text, (Int, Int)>,
-  duties_for: fn(Contract) -> List<(Int, Int)>,
+  times: Map<Text, Period>,
+  duties_for: fn(Contract) -> List<Period>,
 ) -> Day {
   var invoices = List<Invoice>(), breaches = List<Breach>()
-  for name, (_, end) in times {
-    if draft.hard_curfew is some(curfew) and end > curfew.minute {
-      breaches.push(Breach { by: :event(name), end: Time { minute: end }, curfew })
+  for name, time in times {
+    if draft.hard_curfew is some(curfew) and time.end > curfew.minute {
+      breaches.push(Breach { by: :event(name), end: Time { minute: time.end }, curfew })
     }
   }
 
@@ -174,14 +189,15 @@ fn items(owed: Invoice) -> List<(Charge, Money)> {
 // Returns none if the day is impossible.
 pub fn Day.total(self) -> Money? {
   if not @breaches.is_empty() { return none }
-  @invoices.sum(owed => items(owed).sum(item => item.1))
+  @invoices.sum(owed => items(owed).sum(((_, amount)) => amount))
 }
 
+// Each charge that differs between two days.
 pub fn causes(draft: Draft, before: Day, after: Day) -> List<Change> {
   var found = List<Change>()
   for at, contract in draft.contracts {
     for row, (charge, now) in items(after.invoices[at]) {
-      was = items(before.invoices[at])[row].1
+      (_, was) = items(before.invoices[at])[row]
       if now != was {
         found.push(Change { vendor: contract.vendor, charge, amount: now - was })
       }

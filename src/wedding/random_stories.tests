@@ -3,6 +3,7 @@
 import random
 import ./contract { Contract, LateRate, Overtime }
 import ./late_model { Story }
+import ./model { NamedDelay, NamedLength }
 import ./plan { Draft, DraftEvent }
 import ./random_weddings { random_delays, random_draft }
 import ./units { Time }
@@ -14,10 +15,10 @@ pub fn random_story(seed: u64) -> Story {
     if rng.below(5) > 0 { event.shortest_minutes = rng.below(event.minutes + 1) }
   }
 
-  lengths = List.filled_by(
-    rng.below(3),
-    _ => (draft.events[rng.below(draft.events.size)].name, rng.below(90)),
-  )
+  lengths = List.filled_by(rng.below(3), _ => NamedLength {
+    event: draft.events[rng.below(draft.events.size)].name,
+    minutes: rng.below(90),
+  })
 
   now = if rng.below(3) == 0 { none } else { some(1200 + 5 * rng.below(50)) }
   Story { draft, delays: random_delays(seed, draft), lengths, now }
@@ -63,8 +64,11 @@ pub fn crowded_story(seed: u64) -> Story {
 
   Story {
     draft: Draft { events, contracts: [shuttle, band], hard_curfew: Time { minute: end + 3 } },
-    delays: [(late, 1 + rng.below(8))],
-    lengths: List.filled_by(rng.below(2), _ => (names[names.size - 1], rng.below(20))),
+    delays: [NamedDelay { event: late, minutes: 1 + rng.below(8) }],
+    lengths: List.filled_by(rng.below(2), _ => NamedLength {
+      event: names[names.size - 1],
+      minutes: rng.below(20),
+    }),
     now: start + rng.below(10),
   }
 }

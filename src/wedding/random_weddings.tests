@@ -2,6 +2,7 @@
 
 import random
 import ./contract { Contract, CurfewFee, LateRate, MealBreak, Overtime }
+import ./model { NamedDelay }
 import ./plan { Draft, DraftEvent, DraftLink }
 import ./units { Money, Time }
 
@@ -98,10 +99,11 @@ pub fn random_draft(seed: u64) -> Draft {
 }
 
 // An event may be delayed twice, and one delay in ten may be as long as a week.
-pub fn random_delays(seed: u64, draft: Draft) -> List<(Text, Int)> {
+pub fn random_delays(seed: u64, draft: Draft) -> List<NamedDelay> {
   var rng = random.new(~seed)
   List.filled_by(rng.below(5), _ => {
     longest = if rng.below(10) == 0 { 7 * 24 * 60 } else { 120 }
-    (draft.events[rng.below(draft.events.size)].name, rng.below(longest + 1))
+    event = draft.events[rng.below(draft.events.size)].name
+    NamedDelay { event, minutes: rng.below(longest + 1) }
   })
 }
