@@ -30,6 +30,15 @@ Without `--event`, `slack` covers every event. It tries each delay up to 120 min
 
 ```
 $ tmp/wedding bill examples/garden.json --delay dinner=30
+...
+Vendor            Base  Overtime  Late night  Meal breaks  Curfew fees     Total
+venue         8,000.00    750.00           -            -       400.00  9,150.00
+photographer  3,200.00    225.00           -        45.00            -  3,470.00
+band          4,500.00    300.00           -            -            -  4,800.00
+caterer       5,400.00         -           -       180.00            -  5,580.00
+shuttle         600.00         -           -            -            -    600.00
+
+Total: 23,600.00, which is 600.00 over the budget of 23,000.00
 ```
 
 Use `bill` and `slack` while you're planning, and can still tell the vendors to come later, since they move each vendor's arrival with the delay. Use `late` once the vendors have their call times, and will arrive then however late you're running. The garden's ceremony, 45 minutes late, comes to 22,370.00 by `bill` and 23,720.00 by `late`. So free slack may not be free on the day.
@@ -38,10 +47,10 @@ A plan named `-` is read from standard input. The exit code is 1 if the day is i
 
 ### Running late
 
-Here the garden's cocktails, dinner and party have been given a `shortest_minutes` of 40, 85 and 120. The day is printed as `bill` prints it, and ends like this:
+[examples/garden_with_cuts.json](examples/garden_with_cuts.json) is the same wedding, but its cocktails, dinner and party may be cut to 40, 85 and 120 minutes. Here its ceremony starts 45 minutes late. `late` prints the day as `bill` does, and ends like this:
 
 ```
-$ tmp/wedding late plan.json --delay ceremony=45 --now 16:45
+$ tmp/wedding late examples/garden_with_cuts.json --delay ceremony=45 --now 16:45
 ...
 Total: 23,720.00, which is 720.00 over the budget of 23,000.00
 As planned: 21,745.00

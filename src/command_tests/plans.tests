@@ -16,6 +16,12 @@ pub fn garden_with_cuts(shortest_dinner: Int = 85) -> Text {
     .replace(`"name": "party",`, `"name": "party", "shortest_minutes": 120,`)
 }
 
+const example_with_cuts: Str = embed "../../examples/garden_with_cuts.json"
+
+test "the two examples differ only in their shortest lengths" {
+  expect garden_with_cuts() == example_with_cuts
+}
+
 // The caterer goes home at 20:00 and comes back for brunch. They have a rate and a fee from 23:00.
 pub const weekend: Str = embed "../../test/weekend.json"
 
