@@ -1,10 +1,14 @@
 # Wedding Timeline Overtime
 
-A library, and a small command, that show how moving one part of a wedding day pushes vendors into overtime, meal breaks or curfew fees, and how much slack is free. On the day itself, it prices running late, and says what to cut.
+Moving a wedding's dinner by half an hour can bring extra charges from the band, the photographer and the venue at once. This program shows a planner those charges in advance. You give it the day's events and each vendor's contract, and it says how far each event can be delayed for free, and what a longer delay costs in overtime, meal breaks and curfew fees. On the day itself, it prices running late, and says what to cut. It's a library, with a small command that drives it.
+
+Its times and prices are proved to follow the rules on this page, while reading a plan and printing an answer are [only tested](#whats-proved-and-whats-tested). Read its [limits](#limits) before you rely on it.
 
 ## The command
 
-Build it with `stet build -o tmp/wedding`.
+Build it with `stet build -o tmp/wedding`, and run the examples from this folder.
+
+Its main job is `slack`, which shows what a delay to an event would cost:
 
 ```
 $ tmp/wedding slack examples/garden.json --event dinner
@@ -24,9 +28,11 @@ dinner at 18:00: 10 min of free slack
   Prebooking another hour of band saves 250.00 at +41 to +65 min
 ```
 
+So dinner can start up to 10 minutes late at no extra cost, which is its *free slack*. Each row is a *jump*, a delay at which the total changes. A delay of 66 minutes is *impossible*, since it passes a *hard curfew*, a time that no money can extend. The last lines say when booking another hour in advance would be cheaper than overtime.
+
 Without `--event`, `slack` covers every event. It tries each delay up to 120 minutes, or up to `--up-to MINUTES`. Free slack is for one delay at a time, so try several together with `bill`.
 
-`bill` shows the timeline, and each vendor's spans and charges. `--delay` is optional, and can be repeated.
+`bill` shows the timeline, and each vendor's spans and charges. A *span* is a stretch of time for which a vendor stays on the clock. `--delay` is optional, and can be repeated. The answer ends like this:
 
 ```
 $ tmp/wedding bill examples/garden.json --delay dinner=30
@@ -70,10 +76,10 @@ With these cuts: 21,745.00
 
 | Option | |
 |-|-|
-| `--delay EVENT=MINUTES` | As in `bill`. No event starts before its planned start. |
+| `--delay EVENT=MINUTES` | Starts the event late, as in `bill`. No event starts before its planned start. |
 | `--length EVENT=MINUTES` | Replaces the event's length. It can be repeated, and the last for an event counts. |
-| `--now TIME` | Written like an event's `at`. An event that ends at or before it is over, so give a `--length` to one that's overrunning. |
-| `--up-to MINUTES` | The most time to spare to look for, which is 120 by default. |
+| `--now TIME` | Gives the time now, written like an event's `at`. An event that ends at or before it is over, so give a `--length` to one that's overrunning. |
+| `--up-to MINUTES` | Sets the most time to spare to look for, which is 120 by default. |
 | `--step MINUTES` | Gives the advice in multiples of this, from 1 to 60. It's 1 by default. |
 
 **Call times** are the starts of a vendor's continuous spans in the plan as written. Each span keeps its start, and ends when they've packed up after all of its events. Spans that then overlap, or are less than a release gap apart, become one. None is split.
@@ -88,6 +94,16 @@ With these cuts: 21,745.00
 - The rounded cuts would cost more than the unrounded ones, as when a deeper cut parts two spans that the delay had joined. They're then all given to the minute.
 
 The exit code is 1 if the day is impossible, even if cuts could save it. A day that would end more than a week after the wedding day begins is bad input. A plan that's impossible as written gets just the answer that `slack` gives it.
+
+## Limits
+
+The program gives no warning of any of these.
+
+- **`No cuts are advised` doesn't mean that no cut would save money.** A shorter day can cost more, as when a cut parts a vendor's span in two and each is rounded up. If cutting everything that may be cut saves nothing, no cuts are advised, though a smaller cut might save. Nor are any advised for a day that costs no more than the plan. You can price a cut of your own with `--length`.
+- **Of two delays for one event, the longer counts.** So `--delay ceremony=45 --delay ceremony=10` is a delay of 45 minutes.
+- **`--now 10:15` is the morning,** even if you type it at night. The advice may then be to cut events that are over, so write `22:15`.
+- **A brunch with no `+1` may be put on the wedding night.** An `at` of `10:00` is the wedding's own morning, so a brunch that comes `after` the ride home starts as soon as that ends. Write `10:00+1` for the next day.
+- **A price of `8.000` is 8.00.** The point always marks decimals, so write eight thousand as `8000`.
 
 ## A plan
 
@@ -142,9 +158,19 @@ A hard curfew never lifts, so one of `23:30` for the day makes the next day's br
 
 ## The library
 
-It's in src/wedding/, and does no input or output. Make a `Plan` from JSON, or from a `Draft` with `Plan.of`. Then `quote` prices the day with any delays, and `outlook` gives an event's free slack, jumps and prebooking advice. `LateDay.of` prices a day that's running late, and `time_to_spare` and `advise_cuts` take that day, and an optional `step`. A `Spare`'s `is_at_least` says that there may be more.
+The library is in src/wedding/, and does no input or output. Make a `Plan` from JSON, or from a `Draft` with `Plan.of`. Then `quote` prices the day with any delays, and `outlook` gives an event's free slack, jumps and prebooking advice. `LateDay.of` prices a day that's running late, and `time_to_spare` and `advise_cuts` take that day, and an optional `step`. A `Spare`'s `is_at_least` says that there may be more.
 
-To use it from another project, run `stet add THIS_FOLDER/src/wedding local/wedding` there. This program then runs with a copy of the example beside it.
+These commands make a new project beside this one, and add the library and the example to it:
+
+```sh
+wedding=$PWD
+stet new ../planner tool empty
+cd ../planner
+stet add "$wedding/src/wedding" local/wedding
+cp "$wedding/examples/garden.json" src/
+```
+
+Save this program there as src/main.stet, and run it with `stet run src/main.stet`.
 
 ```stet
 import local/wedding/cuts { advise_cuts }
@@ -183,6 +209,19 @@ fn main() {
 
 ## What's proved, and what's tested
 
+In short, the library's calculations are proved, for every plan:
+
+- A delay to one event, within its free slack, never raises the total that `bill` gives.
+- Overtime is rounded up to each vendor's own block only once per continuous span.
+- A timeline is reported as impossible exactly when it passes a hard curfew, whatever the budget.
+- On a late day, any one event's time to spare is free. The advised cuts make a possible day at the advised total, and never go below an event's shortest length or into the past.
+
+Reading the plan's JSON and the options, and printing the answers, are only tested. So are the causes that are given for a jump, and the choice to cut earlier events first. Tests also compare the answers with a separate, slow model on random weddings. The proofs don't rule out a crash.
+
+The rest of this page is the full account.
+
+### Proved
+
 These are proved of the library, from a `Draft` to a `Quote`, an `Outlook` or a `LateDay`:
 
 - **The plan** keeps the events, lengths, links, contracts, curfews and budget that the planner wrote, and ties each contract to just the events that it names. It ends within the week.
@@ -216,21 +255,21 @@ And these are proved of a late day:
 - **A step** cuts the same events, and none by less. Each cut is rounded up to a multiple of the step, or else as far as is allowed. But if that would cost more than the unrounded cuts, none is rounded.
 - **No cut** takes an event below its shortest, or changes any part of the timeline before now. None shortens an event that was given a length, if the day is possible as it is or with cuts to the others.
 
-That the later events are the first to be kept long is only tested. So is the order in which cuts and times to spare are listed.
+That the later events are the first to be kept long is only tested. So is the order in which events, cuts and times to spare are listed.
 
 The proofs cover calls that return, so they don't rule out a panic. They take the claims of Stet's own libraries as given, such as those of sorting a list or a graph.
 
-These are only tested:
+### Only tested
 
 - A separate minute-by-minute model checks each cause of a jump, that no breach is listed twice, and the breaches with which `outlook` refuses an impossible day. It also checks the proved answers, in case a claim misstates a rule. It uses random weddings, some of which run past 06:00 or into a second night, with up to four delays at once of up to a week each, and outlooks of up to four hours. Quotes are also tried with any terms, lengths, starts and gaps that a draft can hold.
 - The model checks late days too, with random delays, lengths, shortest lengths, steps and times for now. It finds the cuts by following the rule above, and time to spare of up to an hour. Cuts are also checked on crowded days, where a shorter day is likelier to cost more.
 - Cycles, and the events that they name, are tried for every way to link four events.
 - Which times have to name their day is tried for every minute of the day, in every field that holds a time. So that a time zone isn't read as a day, thousands of endings for a time are tried there too.
 - An outlook's memory is limited in tests with up to 500 spans and a day of delays.
-- A script adds the library to a new project, and runs the program above there.
+- A script adds the library to a new project, and runs the program above there. Another runs each example of the command.
 - The command's total, free slack, time to spare, cuts and exit code are compared with the model on random weddings. There, a step is also checked to leave the exit code, the timeline and the bill as they are. The rest of reading JSON, times and options, marking a total as over budget, and printing is tested on examples.
 
-These are checked at run time:
+### Checked at run time
 
 - Lengths, steps, prices and late-night rates are checked against their limits as a value is read or made. JSON that breaks one is refused, and a caller's code that does panics. So does passing an event id that the plan doesn't have.
 - Each plan is checked to have put every event after those that it follows.
