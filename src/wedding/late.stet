@@ -126,9 +126,10 @@ pub fn LateDay.events_left(self) -> List<EventId> {
     result.has(id) == if @progress.now is some(now) { time.end > now.minute } else { true }
   }
 
-  @plan
-    .events_by(id => (@plan.events[id].earliest.minute, @plan.events[id].name[..]))
-    .filter(id => not @is_over(id))
+  @plan.some_events_by(
+    id => (@plan.events[id].earliest.minute, @plan.events[id].name[..]),
+    only: id => not @is_over(id),
+  )
 }
 
 // The total if the events lasted for these `minutes`, or none if the day would be impossible.

@@ -57,7 +57,17 @@ pub fn Plan.find_event(self, name: Str) -> EventId? {
 // Lists every event, in order of `key`. Those that tie stay in the plan's own order, which is the
 // draft's, except that an event is brought forward if an earlier one waits for it.
 pub fn Plan.events_by<K: Ordered>(self, key: fn(EventId) -> K) -> List<EventId> {
+  @some_events_by(key, only: _ => true)
+}
+
+// As `events_by`, but spends no time on sorting the events that aren't wanted.
+internal fn Plan.some_events_by<K: Ordered>(
+  self,
+  key: fn(EventId) -> K,
+  only: fn(EventId) -> Bool,
+) -> List<EventId> {
   var ids: List<EventId> = List.filled_by(@events.size, id => id)
+  ids.retain(only)
   ids.sort_by(key)
   ids
 }
